@@ -1,0 +1,22 @@
+# Notes
+
+## Open questions
+SPEC.md is a brief, so these were decided here.
+
+- **How does the station show that its logger was off?** We assume that probes are numbered by the
+  clock, one number for each interval, and that a running logger writes a line for every probe. So a
+  number with no line is time off. A station that restarts its numbering has to renumber its log
+  first, or its later probes are taken for repeats of the earlier ones.
+- **Is a probe lost if it was logged as lost, and its reply turned up later?** We say no: any reply
+  makes it answered. A live call might have no use for so late a packet, so the report says how many
+  there were.
+- **What interrupts a lesson?** We say 3 seconds in which every probe is lost, and `--dropout`
+  changes that. Choppy sound with no such gap isn't counted.
+
+## Rules that must always hold
+1. Every probe counts exactly once, even when its replies arrive twice or out of order.
+2. Time when the logger was off is never counted as loss, or labeled as a bad spell.
+3. A bursty model is chosen only when it beats independent loss, after a penalty for its extra
+   parameters.
+4. The chance of an uninterrupted lesson is the one that the chosen model really gives.
+5. A line that can't be understood stops the run. It's never skipped or guessed at.
