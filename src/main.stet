@@ -1,0 +1,48 @@
+// lossburst [OPTIONS] [FILE]
+//
+// Reads a log of probe results, and prints a report. Only this module uses files and streams.
+import cli
+import io
+import ./probes { Probe }
+import ./report
+
+type Period = Duration where it > 0s, "must be more than zero"
+
+// Learns a link's good and bad spells from a log with lines such as "17 ok" and "18 lost".
+data Options {
+  file: cli.FileOrDash?,  // the log, or standard input if there's none
+  interval: Period = 1s,  // the time from one probe number to the next
+}
+
+Options is cli.Cli { file as "FILE", interval as "--interval TIME" }
+
+type BadLine { line_number: Int, problem: probes.Problem }
+
+fn read_log(file: cli.FileOrDash?) -> List<Probe> {
+  var lines = List<Probe>(), line_number = 0
+  io.reader_or_stdin(file?.path()).each_line(line => {
+    line_number += 1
+    parsed = probes.parse_line(line) catch problem { fail BadLine { line_number, problem } }
+    if parsed is some(probe) { lines.push(probe) }
+  })
+
+  lines
+}
+
+fn main() -> u8 {
+  options = cli.read<Options>("lossburst") catch e { return cli.report(e) }
+  lines = read_log(options.file) catch e {
+    return match e {
+      BadLine(bad) => io.report(1, "lossburst: line {bad.line_number}: {bad.problem.message}")
+      io.Error(reason) => io.report(2, "lossburst: {reason}")
+    }
+  }
+
+  if lines.is_empty() { return io.report(1, "lossburst: the log has no probes") }
+
+  io.write_stdout(report.write(lines, options.interval)) catch e {
+    return io.report(3, "lossburst: the report is incomplete: {e}")
+  }
+
+  0
+}

@@ -1,0 +1,49 @@
+// These tests run the real main on a simulated machine.
+import server/scenarios { CommandResult, run_command }
+
+const untidy_log = "# Monday\n2 ok\n1 ok\r\n3 lost\n2 ok\n\n4 lost\n3 ok\n605 ok"
+
+fn with_tool(scene: fn()) {
+  scenarios.run(main, autostart: false, files: [("log", untidy_log)], scene)
+}
+
+test "repeats, late replies and time off aren't counted as probes or as loss" with scenarios {
+  expected = """
+    Log
+      Probes        5, numbered 1 to 605 (5 s)
+      Lost          1 (20.00%)
+      Repeats       2
+      Late replies  1
+      Logger off    10 min
+
+    """
+
+  with_tool(() => {
+    expect run_command("log").stdout.starts_with(expected)
+    expect run_command("", input: untidy_log) == run_command("log")
+    expect run_command("-", input: untidy_log) == run_command("log")
+    expect run_command("log --interval 1m").stdout.contains("Logger off    10 h\n")
+  })
+}
+
+test "a bad log is refused, with no report" with scenarios {
+  with_tool(() => {
+    expect run_command("", input: "1 ok\n\n2 lo") == CommandResult {
+      exit_code: 1,
+      stderr: "lossburst: line 3: a result is \"ok\" or \"lost\"\n",
+    }
+
+    expect run_command("", input: "# nothing\n")
+      == CommandResult { exit_code: 1, stderr: "lossburst: the log has no probes\n" }
+    expect run_command("x")
+      == CommandResult { exit_code: 2, stderr: "lossburst: \"x\": no such file or folder\n" }
+  })
+}
+
+test "a bad option is refused" with scenarios {
+  with_tool(() => {
+    refusal = run_command("log --interval 0s")
+    expect refusal.exit_code == 2
+    expect refusal.stderr.contains("must be more than zero")
+  })
+}

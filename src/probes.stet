@@ -1,0 +1,70 @@
+// Turns a station's log into a list that has each probe exactly once.
+
+pub type Number = Int where it >= 0
+
+// What one line of the log says, or what all the lines about one probe come to.
+pub data Probe { number: Number, is_lost: Bool }
+
+pub table Problem | message: LogLine {
+  bad_shape       | "expected a probe number and a result, as in \"17 ok\""
+  bad_number      | "a probe number is a whole number from 0 to 9223372036854775807"
+  bad_result      | "a result is \"ok\" or \"lost\""
+}
+
+// Returns none for a line that's blank or only has a comment.
+pub fn parse_line(line: [u8]) -> Probe? {
+  (before_comment, _) = line.cut('#')
+  var words = before_comment.words()
+  digits = try words.next()
+  outcome = words.next() else fail Problem.bad_shape
+  if words.next() is not none { fail Problem.bad_shape }
+
+  number = digits.parse_digits(10) else fail Problem.bad_number
+  if outcome != "ok" and outcome != "lost" { fail Problem.bad_result }
+  Probe { number, is_lost: outcome == "lost" }
+}
+
+pub spec fn is_rising(probes: [Probe]) -> Bool {
+  every i in 0..probes.size, j in 0..i { probes[j].number < probes[i].number }
+}
+
+// Puts the log's lines in order, and merges those that are about the same probe.
+pub fn merge(lines: [Probe]) -> List<Probe> {
+  // No probe is counted twice, and none is dropped.
+  claim is_rising(result)
+  claim every line in lines {
+    any probe in result { probe.number == line.number }
+  }
+
+  // Nothing is made up, so a probe is only lost if a line says that it was.
+  claim every probe in result { lines.has(probe) }
+
+  // A probe that had any reply isn't lost.
+  claim every line in lines {
+    if not line.is_lost { result.has(line) }
+  }
+
+  var sorted = copy lines
+  sorted.sort_by_int(line => line.number)
+
+  var probes = List<Probe>()
+  for line in sorted {
+    if edit probes.last() is some(last) and last.number == line.number {
+      if not line.is_lost { last = line }
+    } else {
+      probes.push(line)
+    }
+  }
+
+  probes
+}
+
+// Counts the probes that the log calls lost on one line and answered on another.
+pub fn count_late_replies(lines: [Probe], probes: [Probe]) -> Int {
+  var given_up = Set<Int>()
+  for line in lines {
+    if line.is_lost { given_up.add(line.number) }
+  }
+
+  given_up.size - probes.count(probe => probe.is_lost)
+}

@@ -1,0 +1,37 @@
+// Writes numbers as the report shows them.
+
+// A share that's merely tiny, or nearly whole, is never rounded to 0% or 100%.
+pub fn percent(share: F64) -> Text {
+  if 0.0 < share < 0.0001 { return "<0.01%" }
+  if 0.9999 < share < 1.0 { return ">99.99%" }
+  "{(100.0 * share).to_fixed(2)}%"
+}
+
+test percent {
+  0.0      => "0.00%"
+  0.00001  => "<0.01%"
+  0.02     => "2.00%"
+  0.999999 => ">99.99%"
+  1.0      => "100.00%"
+}
+
+// Writes how long this many probes take, in the largest unit that it has at least two of.
+pub fn time_of(probes: F64, interval: Duration) -> Text {
+  seconds = probes * interval.float_seconds()
+  for (unit, size) in [("days", 86_400.0), ("h", 3600.0), ("min", 60.0), ("s", 1.0)] {
+    if seconds >= 2.0 * size {
+      return "{(seconds / size).round_to(1).without_exponent()} {unit}"
+    }
+  }
+
+  if seconds >= 1.0 { "{seconds.round_to(2)} s" } else { "{(1000.0 * seconds).round_to(3)} ms" }
+}
+
+test time_of {
+  3.0, 20ms     => "60 ms"
+  1.25, 1s      => "1.25 s"
+  90.0, 1s      => "90 s"
+  2700.0, 1s    => "45 min"
+  150.0, 1m     => "2.5 h"
+  604_800.0, 1s => "7 days"
+}
