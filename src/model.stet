@@ -1,0 +1,41 @@
+// A hidden Markov model of a link. Before each probe the link moves to a state, or stays where it
+// is, and then loses the probe with that state's chance. With one state, loss is independent.
+import ./matrix { Matrix, Vector }
+import ./runs { Length, Outcome }
+
+// moves[j] is the chance that the next probe finds the link in state j.
+pub data State { loss: F64, moves: List<F64> }
+pub data Model { states: List<State> } where 1 <= states.size <= matrix.size
+
+// After this many probes, a link has forgotten which state it began in.
+pub const forever = 1 << 62
+
+// Entry (i, j) is the chance of going from state i to state j, and of the outcome there. The link
+// goes on moving while the logger is off, but nothing is seen, so that says nothing about loss.
+pub fn Model.step(self, outcome: Outcome) -> Matrix {
+  var step = matrix.zero()
+  for i, from in @states {
+    for j, to in @states {
+      step.rows[i][j] = from.moves[j] * match outcome {
+        :answered => 1.0 - to.loss
+        :lost => to.loss
+        :off => 1.0
+      }
+    }
+  }
+
+  step
+}
+
+// Entry (i, j) is the chance of being in state j, this many probes after being in state i.
+pub fn Model.drift(self, probes: Length) -> Matrix {
+  if probes == 1 { return @step(:off) }
+
+  // Each squaring would double the rounding error in the rows' sums, if it were left there.
+  half = @drift(probes / 2)
+  even = half.times(half).with_rows_normalized()
+  if probes % 2 == 0 { even } else { even.times(@step(:off)) }
+}
+
+// The share of time that the link spends in each state, in the long run.
+pub fn Model.shares(self) -> Vector { @drift(forever).rows[0] }

@@ -1,0 +1,64 @@
+// Logs and models that several modules' tests share.
+import random
+import ./model { Model, State }
+import ./probes { Probe }
+import ./runs { Outcome }
+
+// The log in which probe number i had outcomes[i].
+pub fn probes_of(outcomes: [Outcome]) -> List<Probe> {
+  var log = List<Probe>()
+  for number, outcome in outcomes {
+    if outcome != :off { log.push(Probe { number, is_lost: outcome == :lost }) }
+  }
+
+  log
+}
+
+// A model of one to three states, all of whose chances are drawn at random.
+pub fn random_model(seed: Int) -> Model {
+  var rng = random.new(seed)
+  size = rng.between(1, 3)
+  states = List.filled_by(size, _ => {
+    weights = List.filled_by(size, _ => 0.05 + rng.float())
+    State { loss: 0.01 + 0.98 * rng.float(), moves: weights.map(weight => weight / weights.sum()) }
+  })
+
+  Model { states }
+}
+
+// Calls `visit` with each sequence of hidden states, and the chance that the link takes it and
+// gives these outcomes. This is the definition of the model, and uses none of the real arithmetic.
+pub fn each_path(link: Model, outcomes: [Outcome], visit: fn([Int], F64)) {
+  size = link.states.size
+  start = settled_shares(link)
+  for code in 0..size.pow(outcomes.size) {
+    path = List.filled_by(outcomes.size, at => code / size.pow(at) % size)
+    var chance = 1.0
+    for at, state in path {
+      chance *= if at == 0 { start[state] } else { link.states[path[at - 1]].moves[state] }
+      chance *= match outcomes[at] {
+        :answered => 1.0 - link.states[state].loss
+        :lost => link.states[state].loss
+        :off => 1.0
+      }
+    }
+
+    visit(path, chance)
+  }
+}
+
+// Lets a random model run until it has forgotten its first state.
+pub fn settled_shares(link: Model) -> List<F64> {
+  size = link.states.size
+  var shares = List.filled(size, 1.0 / F64(size))
+  for _ in 0..400 {
+    var next = List.filled(size, 0.0)
+    for from, state in link.states {
+      for to in 0..size { next[to] += shares[from] * state.moves[to] }
+    }
+
+    shares = next
+  }
+
+  shares
+}
