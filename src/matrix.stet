@@ -47,3 +47,15 @@ pub fn Matrix.with_rows_normalized(self) -> Matrix {
   for i in 0..size { out.rows[i] = normalized(@rows[i]) }
   out
 }
+
+pub fn Matrix.scaled(self, factor: F64) -> Matrix {
+  var out = zero()
+  for i in 0..size { out.rows[i] = scaled(@rows[i], factor) }
+  out
+}
+
+pub fn Matrix.total(self) -> F64 {
+  var total = 0.0
+  for row in @rows { total += row.sum() }
+  total
+}

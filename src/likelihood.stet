@@ -1,0 +1,88 @@
+// Works out how likely a model makes a log.
+//
+// That chance is a product of the model's step matrices, one for each probe number. A fit needs it
+// thousands of times, so the product is planned once. A run is a power, made by squaring, the runs
+// are multiplied in pairs, and a product that comes up again is only made once. So the work grows
+// with the number of runs, and a year with the logger off costs next to nothing.
+import ./matrix { Matrix }
+import ./model { Model }
+import ./runs { Length, Outcome, Run }
+
+// A position in a list of matrices that has each outcome's step, and then each product in turn.
+type Slot = Size
+const step_slots = Outcome.all.size
+
+data Product { left: Slot, right: Slot, is_all_off: Bool }
+
+pub type Plan { products: List<Product>, whole_log: Slot }
+
+type Planner { products: List<Product> = [], slots: Map<(Slot, Slot), Slot> = Map() }
+
+fn Planner.is_all_off(self, slot: Slot) -> Bool {
+  if slot < step_slots { slot == Int(Outcome.off) } else { @products[slot - step_slots].is_all_off }
+}
+
+fn Planner.product(edit self, left: Slot, right: Slot) -> Slot {
+  if @slots.get((left, right)) is some(known) { return known }
+
+  slot = step_slots + @products.size
+  is_all_off = @is_all_off(left) and @is_all_off(right)
+  @products.push(Product { left, right, is_all_off })
+  @slots[(left, right)] = slot
+  slot
+}
+
+fn Planner.power(edit self, outcome: Outcome, length: Length) -> Slot {
+  if length == 1 { return Int(outcome) }
+
+  half = @power(outcome, length / 2)
+  even = @product(half, half)
+  if length % 2 == 0 { even } else { @product(even, Int(outcome)) }
+}
+
+pub fn plan(log: [Run]) -> Plan {
+  var planner = Planner {}, factors = List<Slot>()
+  for run in log { factors.push(planner.power(run.outcome, run.length)) }
+
+  while factors.size > 1 {
+    factors = factors.chunks(2).map(pair => {
+      if pair is [left, right] { planner.product(left, right) } else { pair[0] }
+    })
+  }
+
+  // The link was there long before the log began, so it starts in a typical state.
+  before = planner.power(:off, model.forever)
+  whole_log = if factors is [only] { planner.product(before, only) } else { before }
+  Plan { products: planner.products, whole_log }
+}
+
+// A product would soon underflow, so it's kept divided by `divisor`. The logarithm of that, and of
+// all that its factors were divided by, is `log_scale`.
+data Scaled { matrix: Matrix, divisor: F64 = 1.0, log_scale: F64 = 0.0 }
+
+fn Plan.multiply(self, link: Model) -> List<Scaled> {
+  var slots = List<Scaled>()
+  slots.reserve(step_slots + @products.size)
+  for outcome in Outcome.all { slots.push(Scaled { matrix: link.step(outcome) }) }
+
+  for product in @products {
+    exact = slots[product.left].matrix.times(slots[product.right].matrix)
+    if product.is_all_off {
+      // Time off is certain, whatever the model. Rounding mustn't make it evidence.
+      slots.push(Scaled { matrix: exact.with_rows_normalized() })
+      continue
+    }
+
+    divisor = exact.total()
+    log_scale = slots[product.left].log_scale + slots[product.right].log_scale + divisor.ln()
+    slots.push(Scaled { matrix: exact.scaled(1.0 / divisor), divisor, log_scale })
+  }
+
+  slots
+}
+
+// The link has forgotten its first state, so any row would do.
+fn Scaled.log_chance(self) -> F64 { @log_scale + @matrix.rows[0].sum().ln() }
+
+// The natural logarithm of the log's chance, which the model has to make more than zero.
+pub fn Plan.log_likelihood(self, link: Model) -> F64 { @multiply(link)[@whole_log].log_chance() }

@@ -1,0 +1,42 @@
+import ./model { State }
+import ./samples
+
+test "a short log's chance is the sum over every path" (seed: Int, middle: [Outcome; 4]) {
+  link = samples.random_model(seed)
+  outcomes: List<Outcome> = [Outcome.lost] + copy middle[..] + [Outcome.answered]
+  var expected = 0.0
+  samples.each_path(link, outcomes, (_, chance) => expected += chance)
+
+  log = runs.of(samples.probes_of(outcomes))
+  expect plan(log).log_likelihood(link).is_near(expected.ln(), 1e-10)
+}
+
+test "a long log's chance is what one probe at a time gives" (seed: Int, log: List<(Outcome, u8)>) {
+  link = samples.random_model(seed)
+  var chances = link.shares(), expected = 0.0
+  for (outcome, more) in log {
+    for _ in 0..=more {
+      chances = link.step(outcome).forward(chances)
+      expected += chances.sum().ln()
+      chances = matrix.normalized(chances)
+    }
+  }
+
+  planned = plan(log.map(((outcome, more)) => Run { outcome, length: Int(more) + 1 }))
+  expect planned.log_likelihood(link).is_near(expected, 1e-7)
+}
+
+test "a long time off is no evidence, and makes the two sides independent" (seed: Int) {
+  link = samples.random_model(seed)
+  before = Run { outcome: :lost, length: 5 }
+  gap = Run { outcome: :off, length: each(10_000, Int.max_value()) }
+  after = Run { outcome: :answered, length: 9 }
+  apart = plan([before]).log_likelihood(link) + plan([after]).log_likelihood(link)
+  expect plan([before, gap, after]).log_likelihood(link).is_near(apart, 1e-10)
+}
+
+test "a billion probes don't underflow" {
+  link = Model { states: [State { loss: 0.5, moves: [1.0] }] }
+  planned = plan([Run { outcome: :answered, length: 1_000_000_000 }])
+  expect planned.log_likelihood(link).is_near(1e9 * 0.5.ln(), 1e-3)
+}
