@@ -86,3 +86,34 @@ fn Scaled.log_chance(self) -> F64 { @log_scale + @matrix.rows[0].sum().ln() }
 
 // The natural logarithm of the log's chance, which the model has to make more than zero.
 pub fn Plan.log_likelihood(self, link: Model) -> F64 { @multiply(link)[@whole_log].log_chance() }
+
+// The log-likelihood, and for each outcome, its derivative by each entry of that outcome's step.
+// The derivatives hold for any change that leaves each state's moves adding up to 1.
+pub data Slopes { log_likelihood: F64, by_step: List<Matrix> }
+
+// Applies the chain rule to the products, from last to first.
+pub fn Plan.slopes(self, link: Model) -> Slopes {
+  slots = @multiply(link)
+  whole = slots[@whole_log]
+  var slopes = List.filled(slots.size, matrix.zero())
+  slopes[@whole_log].rows[0] = [1.0 / whole.matrix.rows[0].sum(); matrix.size]
+
+  for at, product in reverse @products {
+    made = slots[step_slots + at]
+    var slope = slopes[step_slots + at].scaled(1.0 / made.divisor)
+
+    // Normalizing a row cancels any change to its sum. Without this, the slope would double at
+    // each squaring of a long time off, and swamp what the probes say.
+    if product.is_all_off {
+      for i, edit row in slope.rows {
+        common = matrix.dot(row, made.matrix.rows[i])
+        for edit entry in row { entry -= common }
+      }
+    }
+
+    slopes[product.left].add(slope.times(slots[product.right].matrix.transposed()))
+    slopes[product.right].add(slots[product.left].matrix.transposed().times(slope))
+  }
+
+  Slopes { log_likelihood: whole.log_chance(), by_step: slopes[..step_slots] }
+}

@@ -59,3 +59,18 @@ pub fn Matrix.total(self) -> F64 {
   for row in @rows { total += row.sum() }
   total
 }
+
+pub fn Matrix.transposed(self) -> Matrix {
+  var out = zero()
+  for i in 0..size {
+    for j in 0..size { out.rows[i][j] = @rows[j][i] }
+  }
+
+  out
+}
+
+pub fn Matrix.add(edit self, other: Matrix) {
+  for i in 0..size {
+    for j in 0..size { @rows[i][j] += other.rows[i][j] }
+  }
+}

@@ -62,3 +62,34 @@ pub fn settled_shares(link: Model) -> List<F64> {
 
   shares
 }
+
+// Plays a model for this many probes, from its first state. Returns each one's state and outcome.
+pub fn play(link: Model, count: Size, seed: Int) -> List<(Int, Outcome)> {
+  var rng = random.new(seed), state = 0, played = List<(Int, Outcome)>()
+  for _ in 0..count {
+    state = rng.weighted(link.states[state].moves) else panic("the moves add up to 1")
+    played.push((state, if rng.chance(link.states[state].loss) { :lost } else { :answered }))
+  }
+
+  played
+}
+
+pub fn log_of(link: Model, count: Size, seed: Int) -> List<Probe> {
+  probes_of(play(link, count, seed).map(((_, outcome)) => outcome))
+}
+
+// Each of these loses about 2% of its probes.
+pub const steady = Model { states: [State { loss: 0.02, moves: [1.0] }] }
+
+pub const bursty = Model {
+  states: [State { loss: 0.004, moves: [0.998, 0.002] }, State { loss: 0.8, moves: [0.1, 0.9] }],
+}
+
+// This has short dropouts, and long fades too.
+pub const stormy = Model {
+  states: [
+    State { loss: 0.002, moves: [0.9977, 0.0003, 0.002] },
+    State { loss: 0.2, moves: [0.005, 0.994, 0.001] },
+    State { loss: 0.95, moves: [0.19, 0.01, 0.8] },
+  ],
+}

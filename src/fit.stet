@@ -1,0 +1,154 @@
+// Finds the model of each size that makes a log most likely.
+//
+// A model of n states is a point with n * n coordinates, each the logarithm of some odds. At row i
+// and column j are the odds of moving from state i to j against staying, and where i is j, the odds
+// of losing a probe there. So every point is a valid model, and a climb can go anywhere.
+import parallel
+import ./climb { Point }
+import ./likelihood { Plan }
+import ./matrix
+import ./model { Model, State }
+import ./runs { Outcome }
+
+// The states are in order of their loss, lowest first.
+pub data Fit { link: Model, log_likelihood: F64 }
+
+// This is far less log-likelihood than could matter to a choice between models.
+const tolerance = 1e-4
+
+// Odds stay within about a trillion to one, so that no log is impossible and no state is a trap.
+const max_log_odds = 28.0
+
+// Returns the best model that's found with one state, with two and with three.
+pub fn each_size(plan: Plan, loss: F64) -> List<Fit> {
+  independent = Model { states: [State { loss, moves: [1.0] }] }
+  var fits: List<Fit> = [
+    Fit { link: independent, log_likelihood: plan.log_likelihood(independent) },
+  ]
+
+  // If every probe had the same outcome, one state explains the log perfectly.
+  if loss == 0.0 or loss == 1.0 { return fits }
+
+  while fits.size < matrix.size {
+    peaks = parallel.map(starts_from(fits[fits.size - 1].link), start => refine(plan, start))
+    fits.push(peaks.max_by(peak => peak.log_likelihood) else panic("there's always a start"))
+  }
+
+  fits
+}
+
+// A climb only finds the nearest peak, so it's tried from several models that have one more state.
+// Each splits one of the states in two, with a new part that's lossier and lasts for some time.
+fn starts_from(link: Model) -> List<Model> {
+  var starts = List<Model>()
+  for state in 0..link.states.size {
+    for stay in [2.0, 20.0, 200.0, 5000.0] {
+      for log_odds_apart in [1.5, 5.0] { starts.push(split(link, state, stay, log_odds_apart)) }
+    }
+  }
+
+  starts
+}
+
+fn split(link: Model, parent: Int, stay: F64, log_odds_apart: F64) -> Model {
+  // A state that's fitted at an extreme has no slope left to climb, so it's drawn back first.
+  var states = link.states.map(state => State {
+    loss: state.loss.clamp(1e-4, 0.99),
+    moves: state.moves.map(chance => max(chance, 1e-6)) + [1e-6],
+  })
+
+  log_odds = log_odds_of(states[parent].loss)
+  var child = State {
+    loss: chance_of(log_odds + 0.7 * log_odds_apart),
+    moves: states[parent].moves,
+  }
+
+  child.moves[states.size] = child.moves[parent]
+  child.moves[parent] = 1.0 / stay
+  states[parent].loss = chance_of(log_odds - 0.3 * log_odds_apart)
+  states[parent].moves[states.size] = 0.1 / stay
+  states.push(child)
+
+  for edit state in states {
+    total = state.moves.sum()
+    for edit chance in state.moves { chance /= total }
+  }
+
+  Model { states }
+}
+
+fn refine(plan: Plan, start: Model) -> Fit {
+  peak = climb.to_peak(coordinates_of(start), tolerance, at => survey(plan, at))
+  Fit { link: sorted_by_loss(model_at(peak.at)), log_likelihood: peak.height }
+}
+
+fn survey(plan: Plan, at: [F64]) -> Point {
+  link = model_at(at)
+  size = link.states.size
+  slopes = plan.slopes(link)
+
+  // An entry of a step, times the slope by it, is how often the link is expected to have taken it.
+  var moves = matrix.zero(), lost = [0.0; matrix.size], logged = [0.0; matrix.size]
+  for outcome in Outcome.all {
+    step = link.step(outcome)
+    for i in 0..size {
+      for j in 0..size {
+        taken = step.rows[i][j] * slopes.by_step[Int(outcome)].rows[i][j]
+        moves.rows[i][j] += taken
+        if outcome == :lost { lost[j] += taken }
+        if outcome != :off { logged[j] += taken }
+      }
+    }
+  }
+
+  // The slope by some log odds is how often that thing happened, less how often it was due to.
+  var slope = List<F64>()
+  for i, state in link.states {
+    for j, chance in state.moves {
+      slope.push(
+        if i == j {
+          lost[i] - state.loss * logged[i]
+        } else {
+          moves.rows[i][j] - chance * moves.rows[i].sum()
+        }
+      )
+    }
+  }
+
+  Point { at, height: slopes.log_likelihood, slope }
+}
+
+fn coordinates_of(link: Model) -> List<F64> {
+  var at = List<F64>()
+  for i, state in link.states {
+    for j, chance in state.moves {
+      at.push(if i == j { log_odds_of(state.loss) } else { (chance / state.moves[i]).ln() })
+    }
+  }
+
+  at
+}
+
+fn model_at(at: [F64]) -> Model {
+  size = at.size.isqrt()
+  states = List.filled_by(size, i => {
+    row = at[i * size..(i + 1) * size]
+    odds = List.filled_by(size, j => if i == j { 1.0 } else { odds_of(row[j]) })
+    State { loss: chance_of(row[i]), moves: odds.map(each => each / odds.sum()) }
+  })
+
+  Model { states }
+}
+
+fn sorted_by_loss(link: Model) -> Model {
+  order = List.filled_by(link.states.size, i => i).sorted_by(i => link.states[i].loss)
+  states = order.map(i => {
+    State { loss: link.states[i].loss, moves: order.map(j => link.states[i].moves[j]) }
+  })
+
+  Model { states }
+}
+
+fn odds_of(log_odds: F64) -> F64 { log_odds.clamp(-max_log_odds, max_log_odds).exp() }
+fn chance_of(log_odds: F64) -> F64 { 1.0 / (1.0 + odds_of(-log_odds)) }
+fn log_odds_of(chance: F64) -> F64 { (chance / (1.0 - chance)).ln() }

@@ -1,0 +1,50 @@
+import ./probes { Probe }
+import ./runs { Run }
+import ./samples
+
+fn plan_of(log: [Probe]) -> Plan { likelihood.plan(runs.of(log)) }
+
+fn fits_of(log: [Probe]) -> List<Fit> {
+  each_size(plan_of(log), F64(log.count(probe => probe.is_lost)) / F64(log.size))
+}
+
+test "the slope is what a small move shows" (seed: Int, log: List<(Outcome, u8)>) {
+  var pieces = log.map(((outcome, more)) => Run { outcome, length: Int(more) + 1 })
+  pieces.insert(pieces.size / 2, Run { outcome: :off, length: each(1, Int.max_value()) })
+  plan = likelihood.plan(pieces)
+  at = coordinates_of(samples.random_model(seed))
+  for i, slope in survey(plan, at).slope {
+    var above = copy at, below = copy at
+    above[i] += 1e-5
+    below[i] -= 1e-5
+    rise = plan.log_likelihood(model_at(above)) - plan.log_likelihood(model_at(below))
+    expect slope.is_near(rise / 2e-5, 1e-4)
+  }
+}
+
+test "a fit is at least as likely as the model that made the log" {
+  truth = each(samples.steady, samples.bursty, samples.stormy)
+  log = samples.log_of(truth, 20_000, each(1, 2))
+  found = fits_of(log)[truth.states.size - 1]
+  expect found.log_likelihood >= plan_of(log).log_likelihood(truth)
+  expect found.log_likelihood.is_near(plan_of(log).log_likelihood(found.link), 1e-6)
+}
+
+test "a bursty link's rates are recovered, even from a log that's full of holes" {
+  period = each(100_000, 1000, 3)
+  log = samples.log_of(samples.bursty, 100_000, 3)
+    .filter(probe => probe.number % period < 2 * period / 3)
+
+  [good, bad] = fits_of(log)[1].link.states else panic("that fit has two states")
+  expect good.loss.is_near(0.004, 0.001)
+  expect good.moves[1].is_near(0.002, 0.0005)
+  expect bad.loss.is_near(0.8, 0.04)
+  expect bad.moves[0].is_near(0.1, 0.025)
+}
+
+test "a log with one outcome only has the independent fit" {
+  is_lost = each(false, true)
+  fits = fits_of([Probe { number: 1, is_lost }, Probe { number: 9, is_lost }])
+  expect fits.size == 1
+  expect fits[0].log_likelihood.is_near(0.0, 1e-12)
+}
