@@ -3,6 +3,7 @@
 // Reads a log of probe results, and prints a report. Only this module uses files and streams.
 import cli
 import io
+import ./findings
 import ./probes { Probe }
 import ./report
 
@@ -40,7 +41,7 @@ fn main() -> u8 {
 
   if lines.is_empty() { return io.report(1, "lossburst: the log has no probes") }
 
-  io.write_stdout(report.write(lines, options.interval)) catch e {
+  io.write_stdout(report.write(findings.of(lines), options.interval)) catch e {
     return io.report(3, "lossburst: the report is incomplete: {e}")
   }
 

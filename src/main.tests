@@ -26,6 +26,27 @@ test "repeats, late replies and time off aren't counted as probes or as loss" wi
   })
 }
 
+// Ten minutes in which 12 probes are lost, either all together or far apart.
+fn log_losing(is_lost: fn(Int) -> Bool) -> Text {
+  List.filled_by(600, n => "{n} {if is_lost(n) { "lost" } else { "ok" }}\n").join("")
+}
+
+fn bunched_log() -> Text { log_losing(n => 100 <= n < 112) }
+fn scattered_log() -> Text { log_losing(n => n % 50 == 7) }
+
+fn chosen_row(report: Str) -> Text {
+  report.lines().filter(line => line.ends_with("chosen")).join("\n")
+}
+
+test "the same loss gets a different model when it's bunched" with scenarios {
+  with_tool(() => {
+    // 12 ln 0.02 + 588 ln 0.98 is -58.8, and twice that with a penalty of ln 600 is 124.0.
+    expect chosen_row(run_command("", input: scattered_log()).stdout)
+      == "  independent loss           1           -58.8  124.0  chosen"
+    expect chosen_row(run_command("", input: bunched_log()).stdout).starts_with("  2 hidden states")
+  })
+}
+
 test "a bad log is refused, with no report" with scenarios {
   with_tool(() => {
     expect run_command("", input: "1 ok\n\n2 lo") == CommandResult {

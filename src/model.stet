@@ -39,3 +39,13 @@ pub fn Model.drift(self, probes: Length) -> Matrix {
 
 // The share of time that the link spends in each state, in the long run.
 pub fn Model.shares(self) -> Vector { @drift(forever).rows[0] }
+
+// The mean number of probes for which the link stays in a state, in a model that has several.
+pub fn Model.mean_stay(self, state: Int) -> F64 {
+  var leaving = 0.0
+  for to, chance in @states[state].moves {
+    if to != state { leaving += chance }
+  }
+
+  1.0 / leaving
+}

@@ -15,6 +15,16 @@ test percent {
   1.0      => "100.00%"
 }
 
+// Rounding leaves no minus sign on a zero.
+pub fn tenths(number: F64) -> Text {
+  (if number.abs() < 0.05 { 0.0 } else { number }).to_fixed(1)
+}
+
+test tenths {
+  -1e-15 => "0.0"
+  -12.34 => "-12.3"
+}
+
 // Writes how long this many probes take, in the largest unit that it has at least two of.
 pub fn time_of(probes: F64, interval: Duration) -> Text {
   seconds = probes * interval.float_seconds()
