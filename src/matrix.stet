@@ -36,6 +36,13 @@ pub fn Matrix.forward(self, vector: Vector) -> Vector {
   out
 }
 
+// The product of this matrix and a column vector, which carries evidence back in time.
+pub fn Matrix.backward(self, vector: Vector) -> Vector {
+  var out = [0.0; size]
+  for i in 0..size { out[i] = dot(@rows[i], vector) }
+  out
+}
+
 pub fn Matrix.times(self, other: Matrix) -> Matrix {
   var out = zero()
   for i in 0..size { out.rows[i] = other.forward(@rows[i]) }

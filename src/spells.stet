@@ -1,0 +1,134 @@
+// Says which hidden states are bad, and labels the spells that the link probably spent in them.
+import ./matrix { Matrix, Vector }
+import ./model { Model }
+import ./probes { Probe, is_rising }
+
+// A call is choppy by this much loss.
+const bad_loss = 0.05
+
+// The states have to be in order of their loss. The first is good and the last is bad, so with only
+// one state there are no bad spells. One in between goes by its loss.
+pub fn is_bad(link: Model, state: Int) -> Bool {
+  state > 0 and (state == link.states.size - 1 or link.states[state].loss >= bad_loss)
+}
+
+// How the model's bad spells run, in probes. This includes those that are too short or too mild to
+// be picked out of a log. A move between two bad states doesn't end a spell.
+pub data Pattern { mean_length: F64, starts_per_probe: F64 }
+
+pub fn pattern_of(link: Model) -> Pattern {
+  require link.states.size > 1
+
+  shares = link.shares()
+  var bad_share = 0.0, starts_per_probe = 0.0
+  for from, state in link.states {
+    if is_bad(link, from) {
+      bad_share += shares[from]
+      continue
+    }
+
+    for to, chance in state.moves {
+      if is_bad(link, to) { starts_per_probe += shares[from] * chance }
+    }
+  }
+
+  Pattern { mean_length: bad_share / starts_per_probe, starts_per_probe }
+}
+
+// `first` and `last` are probe numbers. A spell is cut short if it touches time off or an end of
+// the log, so that it may have been longer.
+pub data Spell { first: Int, last: Int, lost: Int, is_cut_short: Bool }
+
+pub fn Spell.length(self) -> Int { @last - @first + 1 }
+
+// A probe is labeled bad if the link was more likely than not in a bad state.
+pub fn label(link: Model, probes: [Probe]) -> List<Spell> {
+  proved require is_rising(probes)
+
+  group(probes, bad_chances(link, probes).map(chance => chance > 0.5))
+}
+
+// The chance that each probe found a bad state, given the whole log (the forward-backward method).
+fn bad_chances(link: Model, probes: [Probe]) -> List<F64> {
+  answered = link.step(:answered)
+  lost = link.step(:lost)
+
+  // Each state's chance, given the log up to and including each probe.
+  var so_far = List<Vector>(), chances = link.shares()
+  so_far.reserve(probes.size)
+  for at, probe in probes {
+    if off_before(probes, at) > 0 {
+      chances = link.drift(off_before(probes, at)).forward(chances)
+    }
+
+    chances = matrix.normalized((if probe.is_lost { lost } else { answered }).forward(chances))
+    so_far.push(chances)
+  }
+
+  // How likely each state makes the rest of the log.
+  var rest = [1.0; matrix.size], bad = List.filled(probes.size, 0.0)
+  for at, probe in reverse probes {
+    for state in 0..link.states.size {
+      if is_bad(link, state) { bad[at] += so_far[at][state] * rest[state] }
+    }
+
+    bad[at] /= matrix.dot(so_far[at], rest)
+    rest = matrix.normalized((if probe.is_lost { lost } else { answered }).backward(rest))
+    if off_before(probes, at) > 0 { rest = link.drift(off_before(probes, at)).backward(rest) }
+  }
+
+  bad
+}
+
+fn off_before(probes: [Probe], at: Int) -> Int {
+  if at == 0 { 0 } else { probes[at].number - probes[at - 1].number - 1 }
+}
+
+spec fn is_marked(probes: [Probe], marks: [Bool], number: Int) -> Bool {
+  any at in 0..min(probes.size, marks.size) { probes[at].number == number and marks[at] }
+}
+
+// Joins marked probes into spells, where their numbers follow one another.
+fn group(probes: [Probe], marks: [Bool]) -> List<Spell> {
+  require marks.size == probes.size
+  proved require is_rising(probes)
+
+  // Every number in a spell is a marked probe, so a spell never has time off in it.
+  claim every spell in result, number in spell.first..=spell.last {
+    is_marked(probes, marks, number)
+  }
+
+  // Every marked probe is in a spell.
+  claim every at in 0..probes.size {
+    if marks[at] {
+      any spell in result { spell.first <= probes[at].number <= spell.last }
+    }
+  }
+
+  var spells = List<Spell>()
+  for at, probe in probes {
+    invariant every done in 0..at {
+      if marks[done] {
+        any spell in spells { spell.first <= probes[done].number <= spell.last }
+      }
+    }
+
+    invariant every spell in spells { spell.first <= spell.last }
+
+    if not marks[at] { continue }
+
+    follows_off = at == 0 or off_before(probes, at) > 0
+    precedes_off = at == probes.size - 1 or off_before(probes, at + 1) > 0
+    lost = Int(probe.is_lost)
+    if edit spells.last() is some(spell) and spell.last == probe.number - 1 {
+      spell.last = probe.number
+      spell.lost += lost
+      if precedes_off { spell.is_cut_short = true }
+    } else {
+      is_cut_short = follows_off or precedes_off
+      spells.push(Spell { first: probe.number, last: probe.number, lost, is_cut_short })
+    }
+  }
+
+  spells
+}
