@@ -20,3 +20,11 @@ SPEC.md is a brief, so these were decided here.
    parameters.
 4. The chance of an uninterrupted lesson is the one that the chosen model really gives.
 5. A line that can't be understood stops the run. It's never skipped or guessed at.
+
+## Other rules
+- The state that loses least is good, and the one that loses most is bad. One in between is bad if it
+  loses at least 5%.
+- A spell that touches time off, or an end of the log, is listed as "may be longer".
+- A tie between models goes to the simpler one. If every probe had the same outcome, only
+  independent loss is fitted.
+- A chance or a share is never rounded to 0% or 100%. It's shown as <0.01% or >99.99%.

@@ -2,8 +2,10 @@
 import ./choice
 import ./fit { Fit }
 import ./likelihood
+import ./model { Model }
 import ./probes { Probe }
 import ./runs
+import ./spells { Spell }
 
 pub data Counts {
   first: Int,
@@ -15,7 +17,9 @@ pub data Counts {
 }
 
 // `chosen` is a position in `fits`, where the first is independent loss.
-pub data Findings { counts: Counts, fits: List<Fit>, chosen: Int }
+pub data Findings { counts: Counts, fits: List<Fit>, chosen: Int, spells: List<Spell> }
+
+pub fn Findings.link(self) -> Model { @fits[@chosen].link }
 
 // `lines` is what the log says, in the log's own order.
 pub fn of(lines: [Probe]) -> Findings {
@@ -33,7 +37,9 @@ pub fn of(lines: [Probe]) -> Findings {
 
   log = runs.of(merged)
   fits = fit.each_size(likelihood.plan(log), counts.loss())
-  Findings { counts, fits, chosen: choice.best(fits, counts.probes) }
+  chosen = choice.best(fits, counts.probes)
+  labeled = spells.label(fits[chosen].link, merged)
+  Findings { counts, fits, chosen, spells: labeled }
 }
 
 pub fn Counts.loss(self) -> F64 { F64(@lost) / F64(@probes) }

@@ -13,6 +13,7 @@ type Period = Duration where it > 0s, "must be more than zero"
 data Options {
   file: cli.FileOrDash?,  // the log, or standard input if there's none
   interval: Period = 1s,  // the time from one probe number to the next
+  all_spells: Bool,       // list every likely bad spell, and not just the ten longest
 }
 
 Options is cli.Cli { file as "FILE", interval as "--interval TIME" }
@@ -41,7 +42,8 @@ fn main() -> u8 {
 
   if lines.is_empty() { return io.report(1, "lossburst: the log has no probes") }
 
-  io.write_stdout(report.write(findings.of(lines), options.interval)) catch e {
+  text = report.write(findings.of(lines), options.interval, options.all_spells)
+  io.write_stdout(text) catch e {
     return io.report(3, "lossburst: the report is incomplete: {e}")
   }
 

@@ -47,6 +47,46 @@ test "the same loss gets a different model when it's bunched" with scenarios {
   })
 }
 
+test "a burst is labeled, and scattered loss isn't" with scenarios {
+  spells = """
+    Likely bad spells
+      First  Last  Length      Lost
+        100   111    12 s  12 of 12
+
+    """
+
+  with_tool(() => {
+    expect run_command("", input: bunched_log()).stdout.contains(spells)
+    expect run_command("", input: scattered_log()).stdout.contains("Bad spells\n  None")
+  })
+}
+
+test "time off in a burst isn't labeled" with scenarios {
+  spells = """
+      First  Last  Length    Lost
+        100   103     4 s  4 of 4  may be longer
+        106   111     6 s  6 of 6  may be longer
+
+    """
+
+  log = bunched_log().replace("104 lost\n105 lost\n", "")
+  with_tool(() => { expect run_command("", input: log).stdout.contains(spells) })
+}
+
+test "only the ten longest spells are listed, unless all are asked for" with scenarios {
+  // These twelve bursts last from 3 to 14 probes.
+  log = log_losing(n => 10 <= n % 50 < 13 + n / 50)
+  with_tool(() => {
+    short_list = run_command("", input: log).stdout
+    full_list = run_command("--all-spells", input: log).stdout
+    expect short_list.contains("12 in this log")
+    for length in 3..=14 {
+      expect short_list.contains(" {length} of {length}\n") == (length > 4)
+      expect full_list.contains(" {length} of {length}\n")
+    }
+  })
+}
+
 test "a bad log is refused, with no report" with scenarios {
   with_tool(() => {
     expect run_command("", input: "1 ok\n\n2 lo") == CommandResult {

@@ -3,12 +3,25 @@ import unicode { Align }
 import ./choice
 import ./findings { Counts, Findings }
 import ./model { Model }
+import ./spells { Spell }
 import ./wording { percent, time_of }
 
-pub fn write(found: Findings, interval: Duration) -> Text {
+const spells_in_short_list = 10
+
+pub fn write(found: Findings, interval: Duration, lists_all_spells: Bool) -> Text {
   var sections: List<Text> = [log_section(found.counts, interval), models_section(found)]
-  link = found.fits[found.chosen].link
-  if link.states.size > 1 { sections.push(states_section(link, interval)) }
+  link = found.link()
+  if link.states.size == 1 {
+    sections.push("Bad spells\n  None, since no bursty model beats independent loss.\n")
+  } else {
+    sections.push(states_section(link, interval))
+    sections.push(spells_section(link, found.spells, interval))
+  }
+
+  if not found.spells.is_empty() {
+    sections.push(spell_list(found.spells, interval, lists_all_spells))
+  }
+
   sections.join("\n")
 }
 
@@ -52,10 +65,49 @@ fn states_section(link: Model, interval: Duration) -> Text {
   var rows: List<List<Text>> = [["State", "Loss", "Share of time", "Mean stay"]]
   for at, state in link.states {
     stay = time_of(link.mean_stay(at), interval)
-    rows.push(["{at + 1}", percent(state.loss), percent(shares[at]), stay])
+    rows.push([
+      if spells.is_bad(link, at) { "bad" } else { "good" },
+      percent(state.loss),
+      percent(shares[at]),
+      stay,
+    ])
   }
 
   "Hidden states\n" + indented_table(rows, [:left, :right, :right, :right])
+}
+
+fn spells_section(link: Model, labeled: [Spell], interval: Duration) -> Text {
+  pattern = spells.pattern_of(link)
+  "Bad spells\n" + indented_table([
+    ["Typical length", "{time_of(pattern.mean_length, interval)} on average"],
+    ["How often", wording.rate(pattern.starts_per_probe, interval)],
+    ["Labeled", "{labeled.size.with_commas()} in this log"],
+  ])
+}
+
+fn spell_list(labeled: [Spell], interval: Duration, lists_all: Bool) -> Text {
+  var title = "Likely bad spells", listed = copy labeled
+  if not lists_all and labeled.size > spells_in_short_list {
+    title = "The {spells_in_short_list} longest likely bad spells (--all-spells lists the rest)"
+    listed.sort_by_int(spell => -spell.length())
+    listed.truncate(spells_in_short_list)
+    listed.sort_by_int(spell => spell.first)
+  }
+
+  var rows: List<List<Text>> = [["First", "Last", "Length", "Lost"]]
+  for spell in listed {
+    var row: List<Text> = [
+      "{spell.first}",
+      "{spell.last}",
+      time_of(F64(spell.length()), interval),
+      "{spell.lost} of {spell.length()}",
+    ]
+
+    if spell.is_cut_short { row.push("may be longer") }
+    rows.push(row)
+  }
+
+  "{title}\n" + indented_table(rows, [:right, :right, :right, :right])
 }
 
 fn indented_table(rows: [List<Text>], alignments: [Align] = []) -> Text {

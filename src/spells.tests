@@ -1,4 +1,3 @@
-import ./model { State }
 import ./runs { Outcome }
 import ./samples
 

@@ -45,3 +45,17 @@ test time_of {
   150.0, 1m     => "2.5 h"
   604_800.0, 1s => "7 days"
 }
+
+// Writes how often something happens, given its chance at each probe.
+pub fn rate(per_probe: F64, interval: Duration) -> Text {
+  if per_probe == 0.0 { return "never" }
+  if per_probe * 365.0 * 86_400.0 < interval.float_seconds() { return "less than once a year" }
+  "once every {time_of(1.0 / per_probe, interval)}"
+}
+
+test rate {
+  0.0, 1s    => "never"
+  1e-9, 1s   => "less than once a year"
+  0.001, 60s => "once every 16.7 h"
+  0.002, 1s  => "once every 8.3 min"
+}
