@@ -49,6 +49,14 @@ pub fn Matrix.times(self, other: Matrix) -> Matrix {
   out
 }
 
+pub fn Matrix.power(self, exponent: Int) -> Matrix {
+  require exponent >= 1
+
+  if exponent == 1 { return self }
+  half = @power(exponent / 2)
+  if exponent % 2 == 0 { half.times(half) } else { half.times(half).times(self) }
+}
+
 pub fn Matrix.with_rows_normalized(self) -> Matrix {
   var out = zero()
   for i in 0..size { out.rows[i] = normalized(@rows[i]) }
