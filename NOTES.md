@@ -28,3 +28,8 @@ SPEC.md is a brief, so these were decided here.
 - A tie between models goes to the simpler one. If every probe had the same outcome, only
   independent loss is fitted.
 - A chance or a share is never rounded to 0% or 100%. It's shown as <0.01% or >99.99%.
+- `--lesson` and `--dropout` are rounded up to whole probes, and a dropout can't be longer than the
+  lesson. Only losses inside a lesson count toward interrupting it.
+- An outage is one interruption, however long it lasts. Time off never joins two runs of loss.
+- "Seen in this log" lays whole lessons end to end in each stretch that the logger was on.
+- The report calls its estimate rough if the log has less time in it than ten lessons.

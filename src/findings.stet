@@ -1,6 +1,7 @@
 // Takes a log through each stage of the analysis.
 import ./choice
 import ./fit { Fit }
+import ./lesson { Lesson, Record }
 import ./likelihood
 import ./model { Model }
 import ./probes { Probe }
@@ -17,12 +18,19 @@ pub data Counts {
 }
 
 // `chosen` is a position in `fits`, where the first is independent loss.
-pub data Findings { counts: Counts, fits: List<Fit>, chosen: Int, spells: List<Spell> }
+pub data Findings {
+  counts: Counts,
+  fits: List<Fit>,
+  chosen: Int,
+  spells: List<Spell>,
+  lesson: Lesson,
+  record: Record,
+}
 
 pub fn Findings.link(self) -> Model { @fits[@chosen].link }
 
 // `lines` is what the log says, in the log's own order.
-pub fn of(lines: [Probe]) -> Findings {
+pub fn of(lines: [Probe], lesson: Lesson) -> Findings {
   require not lines.is_empty()
 
   merged = probes.merge(lines)
@@ -39,7 +47,7 @@ pub fn of(lines: [Probe]) -> Findings {
   fits = fit.each_size(likelihood.plan(log), counts.loss())
   chosen = choice.best(fits, counts.probes)
   labeled = spells.label(fits[chosen].link, merged)
-  Findings { counts, fits, chosen, spells: labeled }
+  Findings { counts, fits, chosen, spells: labeled, lesson, record: lesson.record_in(log) }
 }
 
 pub fn Counts.loss(self) -> F64 { F64(@lost) / F64(@probes) }

@@ -4,6 +4,7 @@
 import cli
 import io
 import ./findings
+import ./lesson { Lesson, probes_in }
 import ./probes { Probe }
 import ./report
 
@@ -13,10 +14,17 @@ type Period = Duration where it > 0s, "must be more than zero"
 data Options {
   file: cli.FileOrDash?,  // the log, or standard input if there's none
   interval: Period = 1s,  // the time from one probe number to the next
+  lesson: Period = 45m,   // how long a lesson lasts
+  dropout: Period = 3s,   // how long every probe has to be lost, to interrupt a lesson
   all_spells: Bool,       // list every likely bad spell, and not just the ten longest
-}
+} where dropout <= lesson, "--dropout is longer than --lesson"
 
-Options is cli.Cli { file as "FILE", interval as "--interval TIME" }
+Options is cli.Cli {
+  file as "FILE"
+  interval as "--interval TIME"
+  lesson as "--lesson TIME"
+  dropout as "--dropout TIME"
+}
 
 type BadLine { line_number: Int, problem: probes.Problem }
 
@@ -42,7 +50,12 @@ fn main() -> u8 {
 
   if lines.is_empty() { return io.report(1, "lossburst: the log has no probes") }
 
-  text = report.write(findings.of(lines), options.interval, options.all_spells)
+  lesson = Lesson {
+    length: probes_in(options.lesson, options.interval),
+    dropout: probes_in(options.dropout, options.interval),
+  }
+
+  text = report.write(findings.of(lines, lesson), options.interval, options.all_spells)
   io.write_stdout(text) catch e {
     return io.report(3, "lossburst: the report is incomplete: {e}")
   }

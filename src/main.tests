@@ -87,6 +87,46 @@ test "only the ten longest spells are listed, unless all are asked for" with sce
   })
 }
 
+test "the lesson's figures follow the options" with scenarios {
+  // Ten probes all get through with a chance of 0.98^10. A loss follows a reply once in 51 probes.
+  expected = """
+    Lessons of 10 min, interrupted by 1 lost probe (60 s)
+                        Interrupted        Uninterrupted lessons
+      Estimate          once every 51 min  81.71%
+      Seen in this log  12 times in 10 h   48 of 60
+
+    """
+
+  with_tool(() => {
+    expect run_command("--interval 1m --lesson 10m", input: scattered_log()).stdout
+      .ends_with(expected)
+  })
+}
+
+test "bunched loss is set beside independent loss, and a short log gets a warning" with scenarios {
+  expected = """
+    Lessons of 45 min, interrupted by 3 lost probes in a row (3 s)
+                                Interrupted          Uninterrupted lessons
+      Estimate                  once every 12.1 min  2.25%
+      If loss were independent  once every 35.4 h    97.91%
+      Seen in this log          1 time in 10 min     no whole lesson was logged
+      The log is shorter than 10 lessons, so the estimate is rough.
+
+    """
+
+  with_tool(() => {
+    expect run_command("", input: bunched_log()).stdout.ends_with(expected)
+  })
+}
+
+test "a dead link and a perfect one each get a sensible estimate" with scenarios {
+  with_tool(() => {
+    expect run_command("", input: log_losing(_ => true)).stdout.contains("all the time      <0.01%")
+    expect run_command("", input: log_losing(_ => false)).stdout
+      .contains("less than once a year  >99.99%")
+  })
+}
+
 test "a bad log is refused, with no report" with scenarios {
   with_tool(() => {
     expect run_command("", input: "1 ok\n\n2 lo") == CommandResult {
@@ -103,8 +143,13 @@ test "a bad log is refused, with no report" with scenarios {
 
 test "a bad option is refused" with scenarios {
   with_tool(() => {
-    refusal = run_command("log --interval 0s")
-    expect refusal.exit_code == 2
-    expect refusal.stderr.contains("must be more than zero")
+    for (options, message) in [
+      ("--interval 0s", "must be more than zero"),
+      ("--lesson 2s", "--dropout is longer than --lesson"),
+    ] {
+      refusal = run_command("log {options}")
+      expect refusal.exit_code == 2
+      expect refusal.stderr.contains(message)
+    }
   })
 }

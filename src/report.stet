@@ -8,6 +8,9 @@ import ./wording { percent, time_of }
 
 const spells_in_short_list = 10
 
+// The report warns about a log that has less time in it than this many lessons.
+const enough_lessons = 10
+
 pub fn write(found: Findings, interval: Duration, lists_all_spells: Bool) -> Text {
   var sections: List<Text> = [log_section(found.counts, interval), models_section(found)]
   link = found.link()
@@ -22,6 +25,7 @@ pub fn write(found: Findings, interval: Duration, lists_all_spells: Bool) -> Tex
     sections.push(spell_list(found.spells, interval, lists_all_spells))
   }
 
+  sections.push(lesson_section(found, interval))
   sections.join("\n")
 }
 
@@ -108,6 +112,43 @@ fn spell_list(labeled: [Spell], interval: Duration, lists_all: Bool) -> Text {
   }
 
   "{title}\n" + indented_table(rows, [:right, :right, :right, :right])
+}
+
+fn lesson_section(found: Findings, interval: Duration) -> Text {
+  (lesson, record, counts) = (found.lesson, found.record, found.counts)
+
+  // A link that's never up has no interruptions to count, which mustn't read as good news.
+  is_dead = counts.lost == counts.probes
+
+  var rows: List<List<Text>> = [["", "Interrupted", "Uninterrupted lessons"]]
+  var links: List<(Text, Model)> = [("Estimate", found.link())]
+  if found.chosen > 0 { links.push(("If loss were independent", found.fits[0].link)) }
+  for (name, link) in links {
+    rate = wording.rate(lesson.interruptions_per_probe(link), interval)
+    chance = wording.chance(lesson.chance_uninterrupted(link))
+    rows.push([name, if is_dead { "all the time" } else { rate }, chance])
+  }
+
+  times = record.interruptions.with_noun("time")
+  rows.push([
+    "Seen in this log",
+    "{times} in {time_of(F64(counts.probes), interval)}",
+    if record.lessons == 0 {
+      "no whole lesson was logged"
+    } else {
+      "{record.uninterrupted_lessons.with_commas()} of {record.lessons.with_commas()}"
+    },
+  ])
+
+  length = time_of(F64(lesson.length), interval)
+  dropout = time_of(F64(lesson.dropout), interval)
+  losses = lesson.dropout.with_noun("lost probe", "lost probes in a row")
+  var section = "Lessons of {length}, interrupted by {losses} ({dropout})\n" + indented_table(rows)
+  if counts.probes / enough_lessons < lesson.length {
+    section.add("  The log is shorter than {enough_lessons} lessons, so the estimate is rough.\n")
+  }
+
+  section
 }
 
 fn indented_table(rows: [List<Text>], alignments: [Align] = []) -> Text {

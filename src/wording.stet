@@ -15,6 +15,23 @@ test percent {
   1.0      => "100.00%"
 }
 
+// No log is long enough to make an estimate certain.
+pub fn chance(estimate: F64) -> Text {
+  if estimate < 0.0001 {
+    "<0.01%"
+  } else if estimate > 0.9999 {
+    ">99.99%"
+  } else {
+    percent(estimate)
+  }
+}
+
+test chance {
+  0.0 => "<0.01%"
+  0.5 => "50.00%"
+  1.0 => ">99.99%"
+}
+
 // Rounding leaves no minus sign on a zero.
 pub fn tenths(number: F64) -> Text {
   (if number.abs() < 0.05 { 0.0 } else { number }).to_fixed(1)
@@ -48,13 +65,12 @@ test time_of {
 
 // Writes how often something happens, given its chance at each probe.
 pub fn rate(per_probe: F64, interval: Duration) -> Text {
-  if per_probe == 0.0 { return "never" }
   if per_probe * 365.0 * 86_400.0 < interval.float_seconds() { return "less than once a year" }
   "once every {time_of(1.0 / per_probe, interval)}"
 }
 
 test rate {
-  0.0, 1s    => "never"
+  0.0, 1s    => "less than once a year"
   1e-9, 1s   => "less than once a year"
   0.001, 60s => "once every 16.7 h"
   0.002, 1s  => "once every 8.3 min"
