@@ -10,7 +10,7 @@ pub fn score(fit: Fit, probes: Size) -> F64 {
 }
 
 // The same from the textbook, so that the claims don't depend on `score`.
-spec fn bic(fit: Fit, probes: Size) -> F64 {
+pub spec fn bic(fit: Fit, probes: Size) -> F64 {
   states = fit.link.states.size
   F64(states + states * (states - 1)) * F64(probes).ln() - 2.0 * fit.log_likelihood
 }

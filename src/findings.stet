@@ -33,6 +33,19 @@ pub fn Findings.link(self) -> Model { @fits[@chosen].link }
 pub fn of(lines: [Probe], lesson: Lesson) -> Findings {
   require not lines.is_empty()
 
+  // A model with hidden states is only reported if it beats the one with independent loss.
+  claim result.fits[0].link.states.size == 1
+  claim if result.fits[result.chosen].link.states.size > 1 {
+    choice.bic(result.fits[result.chosen], result.counts.probes)
+      < choice.bic(result.fits[0], result.counts.probes)
+  }
+
+  // The link is never blamed for time that the log says nothing about.
+  claim if lines.all(line => not line.is_lost) { result.counts.lost == 0 }
+  claim every spell in result.spells, number in spell.first..=spell.last {
+    any line in lines { line.number == number }
+  }
+
   merged = probes.merge(lines)
   counts = Counts {
     first: merged[0].number,

@@ -21,6 +21,8 @@ const max_log_odds = 28.0
 
 // Returns the best model that's found with one state, with two and with three.
 pub fn each_size(plan: Plan, loss: F64) -> List<Fit> {
+  claim result.size > 0 and result[0].link.states.size == 1
+
   independent = Model { states: [State { loss, moves: [1.0] }] }
   var fits: List<Fit> = [
     Fit { link: independent, log_likelihood: plan.log_likelihood(independent) },

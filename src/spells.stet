@@ -44,6 +44,9 @@ pub fn Spell.length(self) -> Int { @last - @first + 1 }
 // A probe is labeled bad if the link was more likely than not in a bad state.
 pub fn label(link: Model, probes: [Probe]) -> List<Spell> {
   proved require is_rising(probes)
+  claim every spell in result, number in spell.first..=spell.last {
+    any probe in probes { probe.number == number }
+  }
 
   group(probes, bad_chances(link, probes).map(chance => chance > 0.5))
 }
