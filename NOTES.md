@@ -33,3 +33,5 @@ SPEC.md is a brief, so these were decided here.
 - An outage is one interruption, however long it lasts. Time off never joins two runs of loss.
 - "Seen in this log" lays whole lessons end to end in each stretch that the logger was on.
 - The report calls its estimate rough if the log has less time in it than ten lessons.
+- Loss that comes at regular intervals can beat independent loss too. Its spells are then one probe
+  long.
