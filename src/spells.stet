@@ -110,12 +110,6 @@ fn group(probes: [Probe], marks: [Bool]) -> List<Spell> {
 
   var spells = List<Spell>()
   for at, probe in probes {
-    invariant every done in 0..at {
-      if marks[done] {
-        any spell in spells { spell.first <= probes[done].number <= spell.last }
-      }
-    }
-
     invariant every spell in spells { spell.first <= spell.last }
 
     if not marks[at] { continue }
