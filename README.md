@@ -67,7 +67,7 @@ Proved, for every log that gets a report:
   likelihoods that go into a BIC are only tested.
 
 Only tested:
-- Parsing, the order of the runs, and the report's words and figures.
+- Parsing, the order of the runs, how the stages are joined, and the report's words and figures.
 - Likelihoods, each probe's chance of being bad, and the lesson's chance. They're compared with sums
   over every hidden path of short logs. Time off is tested to add nothing to a likelihood.
 - The fit, which recovers simulated links. It climbs from several starting points, and may still
