@@ -24,6 +24,14 @@ pub fn parse_line(line: [u8]) -> Probe? {
   Probe { number, is_lost: outcome == "lost" }
 }
 
+pub spec fn says_answered(lines: [Probe], number: Int) -> Bool {
+  any line in lines { line.number == number and not line.is_lost }
+}
+
+pub spec fn says_lost(lines: [Probe], number: Int) -> Bool {
+  any line in lines { line.number == number and line.is_lost }
+}
+
 pub spec fn is_rising(probes: [Probe]) -> Bool {
   every i in 0..probes.size, j in 0..i { probes[j].number < probes[i].number }
 }

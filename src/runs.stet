@@ -1,5 +1,5 @@
 // Describes a log as runs of probe numbers that all had the same outcome.
-import ./probes { Probe, is_rising }
+import ./probes { Probe, is_rising, says_answered, says_lost }
 
 // `off` is a number that the log doesn't have, because the logger was off.
 pub type Outcome = answered | lost | off
@@ -9,6 +9,22 @@ pub data Run { outcome: Outcome, length: Length }
 
 pub spec fn total(runs: [Run], outcome: Outcome) -> Int {
   runs.sum(run => if run.outcome == outcome { run.length } else { 0 })
+}
+
+// The outcome of each probe number in turn.
+pub spec fn expanded(runs: [Run]) -> [Outcome] {
+  runs.flat_map(run => range_list(0, run.length).map(_ => run.outcome))
+}
+
+// What a log says of a probe number, in all its lines together.
+pub spec fn outcome_of(lines: [Probe], number: Int) -> Outcome {
+  if says_answered(lines, number) {
+    :answered
+  } else if says_lost(lines, number) {
+    :lost
+  } else {
+    :off
+  }
 }
 
 pub fn of(probes: [Probe]) -> List<Run> {
@@ -21,12 +37,29 @@ pub fn of(probes: [Probe]) -> List<Run> {
     total(result, :off) == probes[probes.size - 1].number - probes[0].number + 1 - probes.size
   }
 
+  // They're in the log's order, which is what makes loss bursty.
+  claim if probes.size > 0 {
+    expanded(result).size == probes[probes.size - 1].number - probes[0].number + 1
+  }
+
+  claim every offset, outcome in expanded(result) {
+    outcome == outcome_of(probes, probes[0].number + offset)
+  }
+
+  // An outage is never split into two runs.
+  claim every at in 1..result.size { result[at - 1].outcome != result[at].outcome }
+
   var runs = List<Run>()
   for at, probe in probes {
     invariant total(runs, :lost) == probes[..at].count(each => each.is_lost)
     invariant total(runs, :answered) == probes[..at].count(each => not each.is_lost)
     invariant total(runs, :off)
       == if at == 0 { 0 } else { probes[at - 1].number - probes[0].number + 1 - at }
+    invariant expanded(runs).size
+      == if at == 0 { 0 } else { probes[at - 1].number - probes[0].number + 1 }
+    invariant every offset, outcome in expanded(runs) {
+      outcome == outcome_of(probes, probes[0].number + offset)
+    }
 
     if at > 0 and probe.number - probes[at - 1].number > 1 {
       runs.push(Run { outcome: :off, length: probe.number - probes[at - 1].number - 1 })
