@@ -4,7 +4,7 @@ import ./fit { Fit }
 import ./lesson { Lesson, Record }
 import ./likelihood
 import ./model { Model }
-import ./probes { Probe }
+import ./probes { Probe, numbers_in, says_answered, says_lost }
 import ./runs
 import ./spells { Spell }
 
@@ -33,6 +33,19 @@ pub fn Findings.link(self) -> Model { @fits[@chosen].link }
 pub fn of(lines: [Probe], lesson: Lesson) -> Findings {
   require not lines.is_empty()
 
+  // The counts are the log's. Each probe counts once, and is lost just if no line has its reply.
+  spec numbers = numbers_in(lines)
+  claim result.counts.probes == numbers.size
+  claim result.counts.repeats == lines.size - numbers.size
+  claim result.counts.lost == numbers.count(number => not says_answered(lines, number))
+  claim result.counts.late_replies
+    == numbers.count(number => says_lost(lines, number) and says_answered(lines, number))
+
+  // Time off is all the other numbers from the log's lowest to its highest.
+  claim numbers.has(result.counts.first) and numbers.has(result.counts.last)
+  claim every number in numbers { result.counts.first <= number <= result.counts.last }
+  claim result.counts.off() == result.counts.last - result.counts.first + 1 - numbers.size
+
   // A model with hidden states is only reported if it beats the one with independent loss.
   claim result.fits[0].link.states.size == 1
   claim if result.fits[result.chosen].link.states.size > 1 {
@@ -47,6 +60,7 @@ pub fn of(lines: [Probe], lesson: Lesson) -> Findings {
   }
 
   merged = probes.merge(lines)
+  proof probes.merge_counts_each_once(merged, lines)
   counts = Counts {
     first: merged[0].number,
     last: merged[merged.size - 1].number,

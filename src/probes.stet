@@ -32,6 +32,17 @@ pub spec fn says_lost(lines: [Probe], number: Int) -> Bool {
   any line in lines { line.number == number and line.is_lost }
 }
 
+// Each number that the log has a line for, once.
+pub spec fn numbers_in(lines: [Probe]) -> [Int] {
+  claim result.all_distinct(number => number)
+  claim every line in lines { result.has(line.number) }
+  claim every number in result { says_answered(lines, number) or says_lost(lines, number) }
+
+  last = lines.last() else return []
+  earlier = numbers_in(lines[..lines.size - 1])
+  if earlier.has(last.number) { earlier } else { earlier + [last.number] }
+}
+
 pub spec fn is_rising(probes: [Probe]) -> Bool {
   every i in 0..probes.size, j in 0..i { probes[j].number < probes[i].number }
 }
@@ -67,12 +78,55 @@ pub fn merge(lines: [Probe]) -> List<Probe> {
   probes
 }
 
+// `merge`'s claims in one term, for the code that relies on them.
+pub spec fn is_merge_of(probes: [Probe], lines: [Probe]) -> Bool {
+  is_rising(probes)
+    and lines.all(line => probes.any(probe => probe.number == line.number))
+    and probes.all(probe => lines.has(probe))
+    and lines.all(line => line.is_lost or probes.has(line))
+}
+
+// Counting the merged probes gives the log's own counts.
+pub proof fn merge_counts_each_once(probes: [Probe], lines: [Probe]) {
+  require is_merge_of(probes, lines)
+
+  spec numbers = numbers_in(lines)
+  claim probes.size == numbers.size
+  claim probes.count(probe => probe.is_lost)
+    == numbers.count(number => not says_answered(lines, number))
+
+  unanswered = numbers.filter(number => not says_answered(lines, number))
+  one_for_each(probes, probe => probe.number, numbers)
+  one_for_each(probes.filter(probe => probe.is_lost), probe => probe.number, unanswered)
+}
+
 // Counts the probes that the log calls lost on one line and answered on another.
 pub fn count_late_replies(lines: [Probe], probes: [Probe]) -> Int {
+  proved require is_merge_of(probes, lines)
+  claim result
+    == numbers_in(lines).count(number => says_lost(lines, number) and says_answered(lines, number))
+
   var given_up = Set<Int>()
   for line in lines {
     if line.is_lost { given_up.add(line.number) }
   }
 
+  spec called_lost = numbers_in(lines).filter(number => says_lost(lines, number))
+  proof one_for_each(given_up.keys(), number => number, called_lost)
+  proof merge_counts_each_once(probes, lines)
   given_up.size - probes.count(probe => probe.is_lost)
+}
+
+// If the items' numbers are just these, with no repeats, there are as many items as numbers.
+proof fn one_for_each<T: Exact>(items: [T], number_of: fn(T) -> Int, numbers: [Int]) {
+  require items.all_distinct(number_of), numbers.all_distinct(number => number)
+  require every item in items { numbers.has(number_of(item)) }
+  require every number in numbers {
+    any item in items { number_of(item) == number }
+  }
+
+  claim items.size == numbers.size
+
+  pigeonhole(items, number_of, numbers)
+  pigeonhole(numbers, number => number, items.map(number_of))
 }
