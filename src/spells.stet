@@ -41,6 +41,17 @@ pub data Spell { first: Int, last: Int, lost: Int, is_cut_short: Bool }
 
 pub fn Spell.length(self) -> Int { @last - @first + 1 }
 
+pub spec fn is_in_spell(spells: [Spell], number: Int) -> Bool {
+  any spell in spells { spell.first <= number <= spell.last }
+}
+
+// The spells are in order, and none is empty or touches another, so none is counted twice.
+pub spec fn are_apart(spells: [Spell]) -> Bool {
+  every at, spell in spells {
+    spell.first <= spell.last and (at == 0 or spells[at - 1].last + 1 < spell.first)
+  }
+}
+
 // A probe is labeled bad if the link was more likely than not in a bad state.
 pub fn label(link: Model, probes: [Probe]) -> List<Spell> {
   proved require is_rising(probes)
@@ -48,7 +59,17 @@ pub fn label(link: Model, probes: [Probe]) -> List<Spell> {
     any probe in probes { probe.number == number }
   }
 
-  group(probes, bad_chances(link, probes).map(chance => chance > 0.5))
+  claim every at, probe in probes {
+    is_in_spell(result, probe.number) == (bad_chances(link, probes)[at] > 0.5)
+  }
+
+  claim are_apart(result)
+
+  marks = bad_chances(link, probes).map(chance => chance > 0.5)
+  spells = group(probes, marks)
+  prove every at, probe in probes { is_marked(probes, marks, probe.number) == marks[at] }
+  prove every at, probe in probes { is_in_spell(spells, probe.number) == marks[at] }
+  spells
 }
 
 // The chance that each probe found a bad state, given the whole log (the forward-backward method).
@@ -103,10 +124,10 @@ fn group(probes: [Probe], marks: [Bool]) -> List<Spell> {
 
   // Every marked probe is in a spell.
   claim every at in 0..probes.size {
-    if marks[at] {
-      any spell in result { spell.first <= probes[at].number <= spell.last }
-    }
+    if marks[at] { is_in_spell(result, probes[at].number) }
   }
+
+  claim are_apart(result)
 
   var spells = List<Spell>()
   for at, probe in probes {

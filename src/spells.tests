@@ -1,11 +1,9 @@
+import ./model { State }
 import ./runs { Outcome }
 import ./samples
 
-test "a probe's chance of being bad is the share of the paths that make it so" (
-  seed: Int,
-  outcomes: [Outcome; 6],
-) {
-  link = samples.random_model(seed)
+// For each probe number, the share of the paths that have the link in a bad state there.
+fn bad_shares_of_paths(link: Model, outcomes: [Outcome; 6]) -> List<F64> {
   var all_paths = 0.0, bad_paths = [0.0; 6]
   samples.each_path(link, outcomes, (path, chance) => {
     all_paths += chance
@@ -14,10 +12,63 @@ test "a probe's chance of being bad is the share of the paths that make it so" (
     }
   })
 
+  bad_paths.map(chance => chance / all_paths)
+}
+
+test "a probe's chance of being bad is the share of the paths that make it so" (
+  seed: Int,
+  outcomes: [Outcome; 6],
+) {
+  link = samples.random_model(seed)
+  expected = bad_shares_of_paths(link, outcomes)
   log = samples.probes_of(outcomes)
   for at, chance in bad_chances(link, log) {
-    expect chance.is_near(bad_paths[log[at].number] / all_paths, 1e-10)
+    expect chance.is_near(expected[log[at].number], 1e-10)
   }
+}
+
+test "a probe is labeled just if most of the paths make it bad" (
+  seed: Int,
+  outcomes: [Outcome; 6],
+) {
+  link = samples.random_model(seed)
+  labeled = label(link, samples.probes_of(outcomes))
+  for number, share in bad_shares_of_paths(link, outcomes) {
+    expect labeled.any(spell => spell.first <= number <= spell.last)
+      == (outcomes[number] != :off and share > 0.5)
+  }
+}
+
+test "an even chance of being bad isn't enough for a label, but a hair more is" {
+  for (loss, spells) in [(0.5, 0), (0.5001, 1)] {
+    link = Model {
+      states: [State { loss: 0.5, moves: [0.5, 0.5] }, State { loss, moves: [0.5, 0.5] }],
+    }
+
+    expect label(link, samples.probes_of([:lost])).size == spells
+  }
+}
+
+test "a spell is a whole stretch of marked probes, with its own losses" (
+  log: List<(Outcome, Bool)>,
+) {
+  outcomes = log.map(((outcome, _)) => outcome)
+  is_inside = log.map(((outcome, mark)) => mark and outcome != :off)
+
+  var expected = List<Spell>(), first = 0
+  for stretch in is_inside.split_where(inside => not inside) {
+    end = first + stretch.size
+    if end > first {
+      lost = outcomes[first..end].count(outcome => outcome == :lost)
+      is_cut_short = [first - 1, end].any(beside => outcomes.get(beside) is none | some(:off))
+      expected.push(Spell { first, last: end - 1, lost, is_cut_short })
+    }
+
+    first = end + 1
+  }
+
+  probes = samples.probes_of(outcomes)
+  expect group(probes, probes.map(probe => is_inside[probe.number])) == expected
 }
 
 test "time off splits a spell, and cuts both parts short" {
