@@ -53,6 +53,25 @@ pub fn of(lines: [Probe], lesson: Lesson) -> Findings {
       < choice.bic(result.fits[0], result.counts.probes)
   }
 
+  // That's a fair contest, since independent loss has the log's own rate, and the best fit wins.
+  claim identical(
+    result.fits[0].link.states[0].loss,
+    F64(result.counts.lost) / F64(result.counts.probes),
+  )
+  claim every other in result.fits {
+    not (choice.bic(other, result.counts.probes)
+      < choice.bic(result.fits[result.chosen], result.counts.probes))
+  }
+
+  // Each stage works from the merged log, and the labels come from the model that was chosen.
+  spec once_each = probes.merge(lines)
+  claim identical(
+    result.fits,
+    fit.each_size(likelihood.plan(runs.of(once_each)), result.counts.loss()),
+  )
+  claim result.spells == spells.label(result.fits[result.chosen].link, once_each)
+  claim result.lesson == lesson and result.record == lesson.record_in(runs.of(once_each))
+
   // The link is never blamed for time that the log says nothing about.
   claim if lines.all(line => not line.is_lost) { result.counts.lost == 0 }
   claim every spell in result.spells, number in spell.first..=spell.last {

@@ -22,6 +22,9 @@ const max_log_odds = 28.0
 // Returns the best model that's found with one state, with two and with three.
 pub fn each_size(plan: Plan, loss: F64) -> List<Fit> {
   claim result.size > 0 and result[0].link.states.size == 1
+  claim identical(result[0].link.states[0].loss, loss)
+  claim identical(result[0].log_likelihood, plan.log_likelihood(result[0].link))
+  claim result.size == if loss == 0.0 or loss == 1.0 { 1 } else { 3 }
 
   independent = Model { states: [State { loss, moves: [1.0] }] }
   var fits: List<Fit> = [
