@@ -100,6 +100,17 @@ pub proof fn merge_counts_each_once(probes: [Probe], lines: [Probe]) {
   one_for_each(probes.filter(probe => probe.is_lost), probe => probe.number, unanswered)
 }
 
+// Shuffling a log's lines, or repeating them, doesn't change its probes.
+pub proof fn order_and_repeats_are_ignored(tidy: [Probe], untidy: [Probe]) {
+  require tidy.all(line => untidy.has(line)), untidy.all(line => tidy.has(line))
+  claim merge(tidy) == merge(untidy)
+
+  prove every probe in merge(tidy) { merge(untidy).has(probe) }
+  prove every probe in merge(untidy) { merge(tidy).has(probe) }
+
+  same_members_sorted(merge(tidy), merge(untidy), (a, b) => a.number < b.number)
+}
+
 // Counts the probes that the log calls lost on one line and answered on another.
 pub fn count_late_replies(lines: [Probe], probes: [Probe]) -> Int {
   proved require is_merge_of(probes, lines)
