@@ -29,6 +29,19 @@ Options is cli.Cli {
 type BadLine { line_number: Int, problem: probes.Problem }
 
 fn read_log(file: cli.FileOrDash?) -> List<Probe> {
+  // Each probe that's parsed is kept, and there are no others.
+  claim if succeeds {
+    every probes.parse_line(_) returned parsed {
+      if parsed is some(probe) { result.has(probe) }
+    }
+  }
+
+  claim if succeeds {
+    every probe in result {
+      any probes.parse_line(_) returned parsed { parsed == probe }
+    }
+  }
+
   var lines = List<Probe>(), line_number = 0
   io.reader_or_stdin(file?.path()).each_line(line => {
     line_number += 1
@@ -40,6 +53,15 @@ fn read_log(file: cli.FileOrDash?) -> List<Probe> {
 }
 
 fn main() -> u8 {
+  // There's no report if any line was refused.
+  claim before io.write_stdout(_) { probes.parse_line never failed }
+  claim if probes.parse_line failed _ { result != 0 }
+
+  // The whole log is analyzed.
+  claim before findings.of(analyzed, _) {
+    any read_log(_) returned log { analyzed == log }
+  }
+
   options = cli.read<Options>("lossburst") catch e { return cli.report(e) }
   lines = read_log(options.file) catch e {
     return match e {

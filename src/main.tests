@@ -141,6 +141,17 @@ test "a bad log is refused, with no report" with scenarios {
   })
 }
 
+test "a bad line stops the run, wherever it is" with scenarios {
+  before = each("", "1 ok\n# note\n")
+  bad_line = each("7", "7 ok 8 ok", "x lost", "7 late")
+  after = each("", "\n9 ok\n")
+  with_tool(() => {
+    refusal = run_command("", input: "{before}{bad_line}{after}")
+    expect refusal.exit_code == 1 and refusal.stdout == ""
+    expect refusal.stderr.starts_with("lossburst: line {before.count("\n") + 1}: ")
+  })
+}
+
 test "a bad option is refused" with scenarios {
   with_tool(() => {
     for (options, message) in [

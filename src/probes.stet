@@ -13,6 +13,17 @@ pub table Problem | message: LogLine {
 
 // Returns none for a line that's blank or only has a comment.
 pub fn parse_line(line: [u8]) -> Probe? {
+  // A line is refused unless it's blank, or is just a number and a result. Nothing is guessed.
+  spec fields = line[..line.find_where(byte => byte == '#') else line.size].word_list()
+  spec is_probe = fields.size == 2
+    and fields[0].parse_digits(10) is not none
+    and (fields[1] == "ok" or fields[1] == "lost")
+  claim succeeds == (fields.is_empty() or is_probe)
+  claim if succeeds { (result is none) == fields.is_empty() }
+  claim if succeeds and result is some(probe) {
+    probe.number == value_of_digits(fields[0], 10) and probe.is_lost == (fields[1] == "lost")
+  }
+
   (before_comment, _) = line.cut('#')
   var words = before_comment.words()
   digits = try words.next()

@@ -31,3 +31,9 @@ expect_text err 'no such file or folder'
 
 expect_exit 0 "$PROGRAM" --help
 expect_text out usage
+
+# A report that can't be written mustn't pass for a success. Not every system has this device.
+if [ -c /dev/full ]; then
+  expect_exit 3 sh -c '"$PROGRAM" log > /dev/full'
+  expect_text err 'the report is incomplete'
+fi
