@@ -143,7 +143,7 @@ test "a bad log is refused, with no report" with scenarios {
 
 test "a bad line stops the run, wherever it is" with scenarios {
   before = each("", "1 ok\n# note\n")
-  bad_line = each("7", "7 ok 8 ok", "x lost", "7 late")
+  bad_line = each("7", "7 ok 8 ok", "x lost", "7 late", "7 ok # rain\r8 lost")
   after = each("", "\n9 ok\n")
   with_tool(() => {
     refusal = run_command("", input: "{before}{bad_line}{after}")

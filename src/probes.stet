@@ -9,22 +9,26 @@ pub table Problem | message: LogLine {
   bad_shape       | "expected a probe number and a result, as in \"17 ok\""
   bad_number      | "a probe number is a whole number from 0 to 9223372036854775807"
   bad_result      | "a result is \"ok\" or \"lost\""
+  bad_ending      | "a line has to end with LF or CR LF, and not with CR alone"
 }
 
 // Returns none for a line that's blank or only has a comment.
 pub fn parse_line(line: [u8]) -> Probe? {
   // A line is refused unless it's blank, or is just a number and a result. Nothing is guessed.
-  spec fields = line[..line.find_where(byte => byte == '#') else line.size].word_list()
+  spec comment_at = line.find_where(byte => byte == '#') else line.size
+  spec fields = line[..comment_at].word_list()
   spec is_probe = fields.size == 2
     and fields[0].parse_digits(10) is not none
     and (fields[1] == "ok" or fields[1] == "lost")
-  claim succeeds == (fields.is_empty() or is_probe)
+  claim succeeds == ((fields.is_empty() or is_probe) and not hides_a_line(line[comment_at..]))
   claim if succeeds { (result is none) == fields.is_empty() }
   claim if succeeds and result is some(probe) {
     probe.number == value_of_digits(fields[0], 10) and probe.is_lost == (fields[1] == "lost")
   }
 
   (before_comment, _) = line.cut('#')
+  if hides_a_line(line[before_comment.size..]) { fail Problem.bad_ending }
+
   var words = before_comment.words()
   digits = try words.next()
   outcome = words.next() else fail Problem.bad_shape
@@ -33,6 +37,11 @@ pub fn parse_line(line: [u8]) -> Probe? {
   number = digits.parse_digits(10) else fail Problem.bad_number
   if outcome != "ok" and outcome != "lost" { fail Problem.bad_result }
   Probe { number, is_lost: outcome == "lost" }
+}
+
+// If a comment's line ended with CR alone, the lines after it would pass for more of the comment.
+fn hides_a_line(comment: [u8]) -> Bool {
+  comment.cut('\r') is (_, some(rest)) and not rest.trim().is_empty()
 }
 
 pub spec fn says_answered(lines: [Probe], number: Int) -> Bool {

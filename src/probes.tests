@@ -12,6 +12,11 @@ test "a line that can't be understood is refused" {
   expect parse_line(each("17 lo", "17 OK", "17 0")) fails :bad_result
 }
 
+test "a comment that ends with CR alone doesn't swallow the next lines" {
+  expect parse_line(each("1 ok # a\r2 lost\r3 lost\r", "# restarted\r2 lost")) fails :bad_ending
+  expect parse_line(each("1 ok # a\r", "1 ok # a\r \r")) == Probe { number: 1, is_lost: false }
+}
+
 // With so few numbers, most generated logs have repeats.
 type FewNumbers = Int where 0 <= it < 8
 
