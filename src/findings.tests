@@ -32,6 +32,15 @@ test "time off doesn't make a steady link look lossy or bursty" {
   expect found.spells.is_empty()
 }
 
+test "the spells are labeled by the model that's chosen" {
+  (truth, chosen, other) = each((samples.bursty, 1, 0), (samples.stormy, 2, 1))
+  log = samples.log_of(truth, 10_000, 4)
+  found = of(log, short_lesson)
+  expect found.chosen == chosen
+  expect found.spells == spells.label(found.fits[chosen].link, log)
+  expect found.spells != spells.label(found.fits[other].link, log)
+}
+
 // A stretch of probes that all had the same result, and may overlap another.
 data Stretch { first: probes.Number, more: u8, is_lost: Bool }
 

@@ -41,6 +41,44 @@ test "a short lesson's chance is the sum over every way that it could go well" (
   expect Lesson { length, dropout }.chance_uninterrupted(link).is_near(expected, 1e-12)
 }
 
+// Keeps the chance of each state and each count of losses in a row. Unlike the real code, it never
+// subtracts, so it can't lose accuracy over a long lesson.
+fn plain_chance_uninterrupted(lesson: Lesson, link: Model) -> F64 {
+  nothing = List.filled(lesson.dropout, [0.0; matrix.size])
+  var by_streak = copy nothing
+  by_streak[0] = link.shares()
+  for _ in 0..lesson.length {
+    var next = copy nothing
+    for streak, chances in by_streak {
+      for from, state in link.states {
+        for to, move in state.moves {
+          loss = link.states[to].loss
+          next[0][to] += chances[from] * move * (1.0 - loss)
+          if streak + 1 < lesson.dropout { next[streak + 1][to] += chances[from] * move * loss }
+        }
+      }
+    }
+
+    by_streak = next
+  }
+
+  by_streak.sum(chances => chances.sum())
+}
+
+// A fit comes this close to certainty when a log has nothing but long, clean outages.
+const up_or_down = Model {
+  states: [
+    State { loss: 1e-12, moves: [1.0 - 1e-5, 1e-5] },
+    State { loss: 1.0 - 1e-12, moves: [1e-4, 1.0 - 1e-4] },
+  ],
+}
+
+test "a full-length lesson's chance is what a plain version gives" {
+  link = each(samples.steady, samples.bursty, samples.stormy, up_or_down)
+  lesson = Lesson { length: each(2700, 13_500), dropout: each(1, 3, 15) }
+  expect lesson.chance_uninterrupted(link).is_near(plain_chance_uninterrupted(lesson, link), 1e-10)
+}
+
 test "interruptions come at the rate of a reply followed by a dropout" (seed: Int, dropout: Few) {
   link = samples.random_model(seed)
   expected = chance_of(link, [Outcome.answered] + List.filled(dropout, Outcome.lost))

@@ -115,6 +115,15 @@ fn spell_list(labeled: [Spell], interval: Duration, lists_all: Bool) -> Text {
 }
 
 fn lesson_section(found: Findings, interval: Duration) -> Text {
+  // The estimate is the chosen model's.
+  claim before indented_table(cells, _) {
+    chosen = found.fits[found.chosen].link
+    cells[1][0] == "Estimate"
+      and cells[1][2] == wording.chance(found.lesson.chance_uninterrupted(chosen))
+      and (found.counts.lost == found.counts.probes
+        or cells[1][1] == wording.rate(found.lesson.interruptions_per_probe(chosen), interval))
+  }
+
   (lesson, record, counts) = (found.lesson, found.record, found.counts)
 
   // A link that's never up has no interruptions to count, which mustn't read as good news.

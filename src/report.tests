@@ -1,0 +1,86 @@
+// The findings here are made by hand, so that each figure can be worked out without the program.
+import ./fit { Fit }
+import ./lesson { Lesson, Record }
+import ./samples
+
+fn findings_choosing(chosen: Int) -> Findings {
+  Findings {
+    counts: Counts {
+      first: 101,
+      last: 7660,
+      probes: 7200,
+      lost: 144,
+      repeats: 1234,
+      late_replies: 7,
+    },
+    fits: [
+      Fit { link: samples.steady, log_likelihood: -700.0 },
+      Fit { link: samples.bursty, log_likelihood: -500.0 },
+      Fit { link: samples.stormy, log_likelihood: -400.0 },
+    ],
+    chosen,
+    spells: [
+      Spell { first: 101, last: 104, lost: 3, is_cut_short: true },
+      Spell { first: 2000, last: 2059, lost: 15, is_cut_short: false },
+    ],
+    lesson: Lesson { length: 120, dropout: 3 },
+    record: Record { interruptions: 12, lessons: 59, uninterrupted_lessons: 49 },
+  }
+}
+
+test "every figure is the chosen model's, and every time follows the interval" {
+  expect write(findings_choosing(2), 5s, false) == """
+    Log
+      Probes        7,200, numbered 101 to 7660 (10 h)
+      Lost          144 (2.00%)
+      Repeats       1,234
+      Late replies  7
+      Logger off    30 min
+
+    Models (the lowest BIC wins)
+      Model             Parameters  Log-likelihood     BIC
+      independent loss           1          -700.0  1408.9
+      2 hidden states            4          -500.0  1035.5
+      3 hidden states            9          -400.0   879.9  chosen
+
+    Hidden states
+      State    Loss  Share of time  Mean stay
+      good    0.20%         92.80%   36.2 min
+      bad    20.00%          6.24%   13.9 min
+      bad    95.00%          0.96%       25 s
+
+    Bad spells
+      Typical length  2.8 min on average
+      How often       once every 39 min
+      Labeled         2 in this log
+
+    Likely bad spells
+      First  Last  Length      Lost
+        101   104    20 s    3 of 4  may be longer
+       2000  2059   5 min  15 of 60
+
+    Lessons of 10 min, interrupted by 3 lost probes in a row (15 s)
+                                Interrupted          Uninterrupted lessons
+      Estimate                  once every 50 min    83.42%
+      If loss were independent  once every 7.4 days  99.91%
+      Seen in this log          12 times in 10 h     49 of 59
+
+    """
+}
+
+test "a larger model that wasn't chosen gives none of the figures" {
+  two_states = write(findings_choosing(1), 5s, false)
+  expect two_states.contains("  bad    80.00%          1.96%       50 s\n")
+  expect two_states.contains("  Typical length  50 s on average\n")
+  expect two_states.contains("  Estimate                  once every 36.6 min  83.98%\n")
+
+  independent = write(Findings { ..findings_choosing(0), spells: [] }, 5s, false)
+  expect not independent.contains("Hidden states") and not independent.contains("Likely bad spells")
+  expect independent.contains("  Estimate          once every 7.4 days  99.91%\n")
+}
+
+test "the estimate is rough until the log has ten lessons, not counting time off" {
+  var found = findings_choosing(2)
+  found.counts.probes = each(1199, 1200)
+  expect write(found, 5s, false).contains("the estimate is rough") == (found.counts.probes == 1199)
+}
