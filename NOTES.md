@@ -27,6 +27,7 @@ SPEC.md is a brief, so these were decided here.
 - The state that loses least is good, and the one that loses most is bad. One in between is bad if it
   loses at least 5%.
 - A spell that touches time off, or an end of the log, is listed as "may be longer".
+- The ten longest spells are listed in the order that they began. A tie goes to the earlier one.
 - A tie between models goes to the simpler one. If every probe had the same outcome, only
   independent loss is fitted.
 - A chance or a share is never rounded to 0% or 100%. It's shown as <0.01% or >99.99%.

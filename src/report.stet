@@ -93,9 +93,7 @@ fn spell_list(labeled: [Spell], interval: Duration, lists_all: Bool) -> Text {
   var title = "Likely bad spells", listed = copy labeled
   if not lists_all and labeled.size > spells_in_short_list {
     title = "The {spells_in_short_list} longest likely bad spells (--all-spells lists the rest)"
-    listed.sort_by_int(spell => -spell.length())
-    listed.truncate(spells_in_short_list)
-    listed.sort_by_int(spell => spell.first)
+    listed = spells.longest(listed, spells_in_short_list)
   }
 
   var rows: List<List<Text>> = [["First", "Last", "Length", "Lost"]]

@@ -84,3 +84,28 @@ test "the estimate is rough until the log has ten lessons, not counting time off
   found.counts.probes = each(1199, 1200)
   expect write(found, 5s, false).contains("the estimate is rough") == (found.counts.probes == 1199)
 }
+
+// Spell i begins at probe 100 * i. The longer that it is, the fewer probes it loses.
+fn spells_of(lengths: [Int]) -> List<Spell> {
+  List.filled_by(lengths.size, at => {
+    first = 100 * at
+    Spell { first, last: first + lengths[at] - 1, lost: 40 - lengths[at], is_cut_short: false }
+  })
+}
+
+fn first_probes_in(list: Str) -> List<Int> {
+  list.lines().filter_map(line => line.words().first()?.to_int())
+}
+
+test "the short list has the longest spells, in order, and not those that lost most" {
+  list = spell_list(spells_of([25, 20, 31, 22, 30, 23, 21, 29, 24, 28, 26, 27]), 1s, false)
+  expect list.starts_with("The 10 longest")
+  expect first_probes_in(list) == [0, 200, 300, 400, 500, 700, 800, 900, 1000, 1100]
+}
+
+test "the list is only cut when it has more than ten spells, and a tie goes to the earlier one" {
+  count = each(10, 11)
+  list = spell_list(spells_of(List.filled(count, 20)), 1s, false)
+  expect list.starts_with(if count == 10 { "Likely bad spells\n" } else { "The 10 longest" })
+  expect first_probes_in(list) == List.filled_by(10, at => 100 * at)
+}

@@ -41,6 +41,30 @@ pub data Spell { first: Int, last: Int, lost: Int, is_cut_short: Bool }
 
 pub fn Spell.length(self) -> Int { @last - @first + 1 }
 
+// Returns this many of the longest spells, in the order that they began.
+pub fn longest(take spells: List<Spell>, count: Size) -> List<Spell> {
+  require spells.all(spell => 0 <= spell.first <= spell.last)
+  claim result.size == min(count, (old spells).size)
+  claim every spell in result { result.count_of(spell) <= (old spells).count_of(spell) }
+  claim every spell in old spells, kept in result {
+    result.has(spell) or spell.last - spell.first <= kept.last - kept.first
+  }
+
+  spells.sort_by_int(spell => spell.first - spell.last)
+  spec by_length = spells
+  prove every i in 0..by_length.size, j in 0..i {
+    by_length[i].last - by_length[i].first <= by_length[j].last - by_length[j].first
+  }
+
+  spells.truncate(count)
+  prove every spell in by_length, kept in spells {
+    spells.has(spell) or spell.last - spell.first <= kept.last - kept.first
+  }
+
+  spells.sort_by_int(spell => spell.first)
+  spells
+}
+
 pub spec fn is_in_spell(spells: [Spell], number: Int) -> Bool {
   any spell in spells { spell.first <= number <= spell.last }
 }
