@@ -48,3 +48,11 @@ test "a log with one outcome only has the independent fit" {
   expect fits.size == 1
   expect fits[0].log_likelihood.is_near(0.0, 1e-12)
 }
+
+// Which states are bad goes by their order.
+test "a fit has its states in order of loss, wherever the climb began" (seed: Int) {
+  plan = plan_of(samples.log_of(samples.bursty, 1000, 3))
+  found = refine(plan, samples.random_model(seed))
+  expect found.link.states.map(state => state.loss).is_sorted()
+  expect found.log_likelihood.is_near(plan.log_likelihood(found.link), 1e-6)
+}

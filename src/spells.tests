@@ -125,6 +125,22 @@ test "a middle state is only bad if it loses 5%" {
   }
 }
 
+test "the state that loses least is good, and the one that loses most is bad, at any loss" {
+  var link = copy samples.bursty
+  (link.states[0].loss, link.states[1].loss) = each((0.001, 0.01), (0.3, 0.9))
+  expect [is_bad(link, 0), is_bad(link, 1)] == [false, true]
+}
+
+test "a long time off keeps the losses on one side from marking the other" {
+  link = each(samples.bursty, samples.stormy)
+  before = samples.probes_of([:answered, :lost, :lost])
+  gap = each(100_000, 1 << 62)
+  after = [Probe { number: gap, is_lost: true }, Probe { number: gap + 1, is_lost: false }]
+
+  apart = bad_chances(link, before) + bad_chances(link, after)
+  for at, chance in bad_chances(link, before + after) { expect chance.is_near(apart[at], 1e-10) }
+}
+
 test "independent loss has no bad spells" {
   expect label(samples.steady, samples.probes_of([:lost, :lost, :lost])).is_empty()
 }
