@@ -103,6 +103,24 @@ test "the lesson's figures follow the options" with scenarios {
   })
 }
 
+test "a dropout is rounded up to whole probes, and may be as long as the lesson" with scenarios {
+  with_tool(() => {
+    // The log's one outage lasts for 12 probes.
+    for (options, heading, seen) in [
+      ("--dropout 12s", "45 min, interrupted by 12 lost probes in a row (12 s)", "1 time"),
+      ("--dropout 12001ms", "45 min, interrupted by 13 lost probes in a row (13 s)", "0 times"),
+      (
+        "--dropout 4500ms --lesson 4500ms",
+        "5 s, interrupted by 5 lost probes in a row (5 s)",
+        "1 time",
+      ),
+    ] {
+      text = run_command(options, input: bunched_log()).stdout
+      expect text.contains("Lessons of {heading}\n") and text.contains(" {seen} in 10 min")
+    }
+  })
+}
+
 test "bunched loss is set beside independent loss, and a short log gets a warning" with scenarios {
   expected = """
     Lessons of 45 min, interrupted by 3 lost probes in a row (3 s)

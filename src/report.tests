@@ -85,6 +85,12 @@ test "the estimate is rough until the log has ten lessons, not counting time off
   expect write(found, 5s, false).contains("the estimate is rough") == (found.counts.probes == 1199)
 }
 
+test "a link is only called dead if it lost every probe" {
+  var found = findings_choosing(0)
+  found.counts.lost = each(7199, 7200)
+  expect write(found, 5s, false).contains("all the time") == (found.counts.lost == 7200)
+}
+
 // Spell i begins at probe 100 * i. The longer that it is, the fewer probes it loses.
 fn spells_of(lengths: [Int]) -> List<Spell> {
   List.filled_by(lengths.size, at => {

@@ -10,7 +10,11 @@ pub fn percent(share: F64) -> Text {
 test percent {
   0.0      => "0.00%"
   0.00001  => "<0.01%"
+  0.00009  => "<0.01%"
+  0.0001   => "0.01%"
   0.02     => "2.00%"
+  0.9999   => "99.99%"
+  0.99991  => ">99.99%"
   0.999999 => ">99.99%"
   1.0      => "100.00%"
 }
@@ -27,9 +31,11 @@ pub fn chance(estimate: F64) -> Text {
 }
 
 test chance {
-  0.0 => "<0.01%"
-  0.5 => "50.00%"
-  1.0 => ">99.99%"
+  0.0    => "<0.01%"
+  0.0001 => "0.01%"
+  0.5    => "50.00%"
+  0.9999 => "99.99%"
+  1.0    => ">99.99%"
 }
 
 // Rounding leaves no minus sign on a zero.
@@ -72,6 +78,8 @@ pub fn rate(per_probe: F64, interval: Duration) -> Text {
 test rate {
   0.0, 1s    => "less than once a year"
   1e-9, 1s   => "less than once a year"
+  3.1e-8, 1s => "less than once a year"
+  3.2e-8, 1s => "once every 361.7 days"
   0.001, 60s => "once every 16.7 h"
   0.002, 1s  => "once every 8.3 min"
 }
