@@ -30,6 +30,29 @@ test "a fit is at least as likely as the model that made the log" {
   expect found.log_likelihood.is_near(plan_of(log).log_likelihood(found.link), 1e-6)
 }
 
+// Loss only doubles in these fades, which last for over an hour.
+const slow_fades = Model {
+  states: [
+    State { loss: 0.02, moves: [0.9998, 0.0002] },
+    State { loss: 0.04, moves: [0.0002, 0.9998] },
+  ],
+}
+
+// The dropouts only come during a fade, so it's the bad state that has to be split in two.
+const dropouts_in_fades = Model {
+  states: [
+    State { loss: 0.002, moves: [0.999, 0.001, 0.0] },
+    State { loss: 0.3, moves: [0.002, 0.988, 0.01] },
+    State { loss: 0.9, moves: [0.0, 0.1, 0.9] },
+  ],
+}
+
+test "the starting points reach slow fades, and dropouts inside fades" {
+  truth = each(slow_fades, dropouts_in_fades)
+  log = samples.log_of(truth, 15_000, each(1, 2, 3, 4))
+  expect fits_of(log)[truth.states.size - 1].log_likelihood >= plan_of(log).log_likelihood(truth)
+}
+
 test "a bursty link's rates are recovered, even from a log that's full of holes" {
   period = each(100_000, 1000, 3)
   log = samples.log_of(samples.bursty, 100_000, 3)
