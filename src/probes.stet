@@ -138,7 +138,13 @@ pub fn count_late_replies(lines: [Probe], probes: [Probe]) -> Int {
     == numbers_in(lines).count(number => says_lost(lines, number) and says_answered(lines, number))
 
   var given_up = Set<Int>()
-  for line in lines {
+  for at, line in lines {
+    // The prover doesn't always find these by itself.
+    invariant every number in given_up { says_lost(lines, number) }
+    invariant every earlier in lines[..at] {
+      if earlier.is_lost { given_up.has(earlier.number) }
+    }
+
     if line.is_lost { given_up.add(line.number) }
   }
 
