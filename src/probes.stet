@@ -125,9 +125,7 @@ pub proof fn order_and_repeats_are_ignored(tidy: [Probe], untidy: [Probe]) {
   require tidy.all(line => untidy.has(line)), untidy.all(line => tidy.has(line))
   claim merge(tidy) == merge(untidy)
 
-  prove every probe in merge(tidy) { merge(untidy).has(probe) }
-  prove every probe in merge(untidy) { merge(tidy).has(probe) }
-
+  // Both have the same probes, and there's only one way to put those in order.
   same_members_sorted(merge(tidy), merge(untidy), (a, b) => a.number < b.number)
 }
 

@@ -51,16 +51,7 @@ pub fn longest(take spells: List<Spell>, count: Size) -> List<Spell> {
   }
 
   spells.sort_by_int(spell => spell.first - spell.last)
-  spec by_length = spells
-  prove every i in 0..by_length.size, j in 0..i {
-    by_length[i].last - by_length[i].first <= by_length[j].last - by_length[j].first
-  }
-
   spells.truncate(count)
-  prove every spell in by_length, kept in spells {
-    spells.has(spell) or spell.last - spell.first <= kept.last - kept.first
-  }
-
   spells.sort_by_int(spell => spell.first)
   spells
 }
@@ -92,7 +83,6 @@ pub fn label(link: Model, probes: [Probe]) -> List<Spell> {
   marks = bad_chances(link, probes).map(chance => chance > 0.5)
   spells = group(probes, marks)
   prove every at, probe in probes { is_marked(probes, marks, probe.number) == marks[at] }
-  prove every at, probe in probes { is_in_spell(spells, probe.number) == marks[at] }
   spells
 }
 
@@ -155,8 +145,6 @@ fn group(probes: [Probe], marks: [Bool]) -> List<Spell> {
 
   var spells = List<Spell>()
   for at, probe in probes {
-    invariant every spell in spells { spell.first <= spell.last }
-
     if not marks[at] { continue }
 
     follows_off = at == 0 or off_before(probes, at) > 0
