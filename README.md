@@ -56,22 +56,26 @@ while the logger is off. Lines may be repeated, and in any order.
   this log", which uses no model.
 
 ## What's proved, and what isn't
-Proved, for every log that gets a report:
-- Once its lines are parsed, each probe is kept exactly once, and none is made up. A probe is lost
-  only if a line says so and no line says that it was answered.
-- The runs that the models are fitted to have exactly that many lost and answered probes. All the
-  other numbers in between are time off.
-- A labeled spell never includes time off.
-- A model with hidden states is chosen only if its BIC is lower than that of independent loss, and
-  of any simpler model. No model that was fitted has a lower BIC than the chosen one. The
-  likelihoods that go into a BIC are only tested.
+These are proved for every run that finishes. It isn't proved that a run never crashes.
 
-Only tested:
-- Parsing, the order of the runs, how the stages are joined, and the report's words and figures.
-- Likelihoods, each probe's chance of being bad, and the lesson's chance. They're compared with sums
-  over every hidden path of short logs. Time off is tested to add nothing to a likelihood.
-- The fit, which recovers simulated links. It climbs from several starting points, and may still
-  miss the best model.
+| Proved | Where the proof stops, and tests take over |
+|-|-|
+| Apart from its comment, a line is accepted only if it's blank, or is a number and `ok` or `lost`, and it's read as just that. A refused line means no report, and an exit code that isn't 0. Every probe that's parsed is analyzed, and no other. | Splitting the input into lines, keeping each line just once, and noticing a lone CR in a comment. |
+| Each probe is kept exactly once, however the lines are shuffled or repeated. It's lost just if no line says that it was answered. The counts of probes, losses, repeats, late replies and time off are those of the parsed lines. | Printing the counts, and turning them into times and percentages. |
+| The models are fitted to those probes' results in the order of their numbers, with each missing number as time off in its own place. | Working out a likelihood from that, and that time off adds nothing to it. |
+| A model with hidden states is chosen only if its BIC is lower than that of independent loss at the log's own loss rate. No model that was fitted has a lower BIC, and a tie goes to the one that's listed first. | The fits, their likelihoods, and that two states are listed before three. |
+| A probe is in a labeled spell just if its chance of being bad, worked out from the chosen model, is over a half. Spells never include time off, overlap or touch. | That chance, which states are bad, and a spell's losses and "may be longer". |
+| When the longest spells are picked, none that's left out is longer than one that's kept. | Putting those ten in the report. |
+| The "Estimate" row is worked out from the chosen model. If every probe was lost, it says "all the time" in place of a rate. | The arithmetic of its chance and its rate, rounding them, laying out the table, and passing on the options. |
+
+How the rest is tested:
+- Likelihoods, each probe's chance of being bad, and the lesson's chance are compared with sums over
+  every hidden path of short logs. A full-length lesson is compared with a plain version, and so is
+  the row "Seen in this log".
+- The fit recovers simulated links. It climbs from several starting points, and may still miss the
+  best model.
+- A whole report, with the typical length and rate of bad spells, is compared with figures that were
+  worked out separately. Other tests run the command itself, on up to a month of probes.
 
 Checked on every run: no BIC is NaN.
 
