@@ -22,8 +22,8 @@ SPEC.md is a brief, so these were decided here.
 5. A line that can't be understood stops the run. It's never skipped or guessed at.
 
 ## Other rules
-- A line ends with LF or CR LF. A comment that goes on after a lone CR is refused, since it could hide
-  probes.
+- A line ends with LF or CR LF. A comment that goes on after a lone CR is refused, since it could
+  hide probes.
 - The state that loses least is good, and the one that loses most is bad. One in between is bad if it
   loses at least 5%.
 - A spell that touches time off, or an end of the log, is listed as "may be longer".
