@@ -73,6 +73,27 @@ test "time off in a burst isn't labeled" with scenarios {
   with_tool(() => { expect run_command("", input: log).stdout.contains(spells) })
 }
 
+test "losses just after the logger starts aren't stretched into its time off" with scenarios {
+  // The logger runs for half an hour a day, and loses 9 probes each time, while the modem starts.
+  var log = ""
+  for day in 0..5 {
+    for n in 0..1800 {
+      log.add("{86_400 * day + n} {if n < 9 { "lost" } else { "ok" }}\n")
+    }
+  }
+
+  with_tool(() => {
+    text = run_command("", input: log).stdout
+    expect text.contains("  Lost          45 (0.50%)\n")
+    expect text.contains("  bad    >99.99%          0.50% ")
+
+    // No spell's beginning was seen, so the model may make them a little longer than their labels.
+    length = text.lines().first_where(line => line.starts_with("  Typical length")) else ""
+    expect length.ends_with(" s on average")
+    expect length.words().get(2)?.to_float() is some(seconds) and 9.0 <= seconds <= 11.0
+  })
+}
+
 test "only the ten longest spells are listed, unless all are asked for" with scenarios {
   // These twelve bursts last from 3 to 14 probes.
   log = log_losing(n => 10 <= n % 50 < 13 + n / 50)
