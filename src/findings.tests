@@ -32,6 +32,42 @@ test "time off doesn't make a steady link look lossy or bursty" {
   expect found.spells.is_empty()
 }
 
+// A logger and a modem often share their power, so loss may cling to the ends of a session.
+data Session { lost_at_start: u8, middle: Middle, length: u8, lost_at_end: u8, off: Doublings }
+type Middle = quiet | fading | alternating
+type Doublings = Int where 0 <= it <= 60
+
+fn log_of_sessions(sessions: [Session; 4], seed: Int) -> List<Probe> {
+  var rng = random.new(seed), lines = List<Probe>(), number = 0
+  for session in sessions {
+    var losses = List.filled(Int(session.lost_at_start), true)
+    for at in 0..=4 * Int(session.length) {
+      losses.push(match session.middle {
+        :quiet => rng.chance(0.005)
+        :fading => rng.chance(0.3)
+        :alternating => at % 2 == 0
+      })
+    }
+
+    losses.grow_by(Int(session.lost_at_end), true)
+    for at, is_lost in losses { lines.push(Probe { number: number + at, is_lost }) }
+    number += losses.size + (1 << session.off) - 1
+  }
+
+  lines
+}
+
+test "every model loses just as much as the log did, wherever the time off falls" (
+  sessions: [Session; 4],
+  seed: Int,
+) {
+  found = of(log_of_sessions(sessions, seed), short_lesson)
+  for fit in found.fits {
+    long_run_loss = fit.link.step(:lost).forward(fit.link.shares()).sum()
+    expect long_run_loss.is_near(found.counts.loss(), 1e-9)
+  }
+}
+
 test "the spells are labeled by the model that's chosen" {
   (truth, chosen, other) = each((samples.bursty, 1, 0), (samples.stormy, 2, 1))
   log = samples.log_of(truth, 10_000, 4)
