@@ -15,7 +15,8 @@ SPEC.md is a brief, so these were decided here.
 
 ## Rules that must always hold
 1. Every probe counts exactly once, even when its replies arrive twice or out of order.
-2. Time when the logger was off is never counted as loss, or labeled as a bad spell.
+2. Time when the logger was off is never counted as loss, or labeled as a bad spell. So a model's
+   long-run loss is the log's own, even if its losses touch time off or an end of the log.
 3. A bursty model is chosen only when it beats independent loss, after a penalty for its extra
    parameters.
 4. The chance of an uninterrupted lesson is the one that the chosen model really gives.

@@ -47,6 +47,9 @@ while the logger is off. Lines may be repeated, and in any order.
 ## How it works
 - It fits independent loss, and hidden Markov models of two and three states, by maximum likelihood.
   The link goes on changing state while the logger is off, but nothing is seen of it.
+- It resizes each state's stays to give it just its share of the logged probes, so that a bad spell
+  which touches time off isn't stretched into it. Every model then loses as much as the log did, and
+  they only differ in how that loss bunches.
 - It chooses the model with the lowest BIC, which charges ln(probes) for each parameter.
 - It labels a probe bad if, given the whole log, the link was more likely than not in a bad state.
 - The typical length and rate of bad spells come from the model. So they include spells too short to
@@ -62,7 +65,7 @@ These are proved for every run that finishes. It isn't proved that a run never c
 |-|-|
 | Apart from its comment, a line is accepted only if it's blank, or is a number and `ok` or `lost`, and it's read as just that. A refused line means no report, and an exit code that isn't 0. The analysis is given every probe that's parsed, and no other. | Splitting the input into lines, keeping each line just once, noticing a lone CR in a comment, and that a good log does get its report. |
 | Each probe is kept exactly once, however the lines are shuffled or repeated. It's lost just if no line says that it was answered. The counts of probes, losses, repeats, late replies and time off are those of the parsed lines. | Printing the counts, and turning them into times and percentages. |
-| The models are fitted to those probes' results in the order of their numbers, with each missing number as time off in its own place. | Working out a likelihood from that, and that time off adds nothing to it. |
+| The models are fitted to those probes' results in the order of their numbers, with each missing number as time off in its own place. | Working out a likelihood from that, and that time off adds nothing to it or to a model's loss. |
 | A model with hidden states is chosen only if its BIC is lower than that of independent loss at the log's own loss rate. No model that was fitted has a lower BIC, and a tie goes to the one that's listed first. | The fits, their likelihoods, and that two states are listed before three. |
 | A probe is in a labeled spell just if its chance of being bad, worked out from the chosen model, is over a half. Spells never include time off, overlap or touch. | That chance, which states are bad, and a spell's losses and "may be longer". |
 | When the longest spells are picked, none that's left out is longer than one that's kept. | Putting those ten in the report. |
@@ -73,7 +76,7 @@ How the rest is tested:
   every hidden path of short logs. A full-length lesson is compared with a plain version, and so is
   the row "Seen in this log".
 - The fit recovers simulated links. It climbs from several starting points, and may still miss the
-  best model.
+  best model. Its long-run loss is compared with the log's, on logs whose losses touch time off.
 - A whole report, with the typical length and rate of bad spells, is compared with figures that were
   worked out separately. Other tests run the command itself, on up to a month of probes.
 

@@ -1,4 +1,4 @@
-// Finds the model of each size that makes a log most likely.
+// Finds the model of each size that makes a log most likely, and holds it to the logged time.
 //
 // A model of n states is a point with n * n coordinates, each the logarithm of some odds. At row i
 // and column j are the odds of moving from state i to j against staying, and where i is j, the odds
@@ -6,7 +6,7 @@
 import parallel
 import ./climb { Point }
 import ./likelihood { Plan }
-import ./matrix
+import ./matrix { Matrix, Vector }
 import ./model { Model, State }
 import ./runs { Outcome }
 
@@ -34,12 +34,18 @@ pub fn each_size(plan: Plan, loss: F64) -> List<Fit> {
   // If every probe had the same outcome, one state explains the log perfectly.
   if loss == 0.0 or loss == 1.0 { return fits }
 
+  var parent = independent
   while fits.size < matrix.size {
-    peaks = parallel.map(starts_from(fits[fits.size - 1].link), start => refine(plan, start))
-    fits.push(peaks.max_by(peak => peak.log_likelihood) else panic("there's always a start"))
+    peaks = parallel.map(starts_from(parent), start => refine(plan, start))
+    fits.push(likeliest(parallel.map(peaks, peak => held_to_logged_time(plan, peak.link))))
+    parent = likeliest(peaks).link
   }
 
   fits
+}
+
+fn likeliest(fits: [Fit]) -> Fit {
+  fits.max_by(fit => fit.log_likelihood) else panic("there's always a start")
 }
 
 // A climb only finds the nearest peak, so it's tried from several models that have one more state.
@@ -87,8 +93,41 @@ fn refine(plan: Plan, start: Model) -> Fit {
   Fit { link: sorted_by_loss(model_at(peak.at)), log_likelihood: peak.height }
 }
 
-fn survey(plan: Plan, at: [F64]) -> Point {
-  link = model_at(at)
+// If losses touch time off or an end of the log, the likeliest model explains them by long bad
+// spells that were mostly unseen, and so counts time off as loss. This keeps how often the link
+// changes state, and resizes its stays to give each state just its share of the logged probes.
+fn held_to_logged_time(plan: Plan, link: Model) -> Fit {
+  size = link.states.size
+  Tally { lost, logged, .. } = tally_of(plan, link)
+
+  // How many times the link would move from state i to another, j, in the time that was logged.
+  due = matrix.scaled(link.shares(), logged.sum())
+  exits = List.filled_by(size, i => {
+    List.filled_by(size, j => if i == j { 0.0 } else { due[i] * link.states[i].moves[j] })
+  })
+
+  // A stay takes at least one probe. If a state has no room for its stays, every move gets rarer.
+  var pace = 1.0
+  for i in 0..size {
+    pace = min(pace, chance_of(max_log_odds) * logged[i] / exits[i].sum())
+  }
+
+  states = List.filled_by(size, i => {
+    var moves = exits[i].map(count => pace * count / logged[i])
+    moves[i] = 1.0 - moves.sum()
+    loss = (lost[i] / logged[i]).clamp(chance_of(-max_log_odds), chance_of(max_log_odds))
+    State { loss, moves }
+  })
+
+  held = sorted_by_loss(Model { states })
+  Fit { link: held, log_likelihood: plan.log_likelihood(held) }
+}
+
+// Given the log, how many of each move the link is expected to have made, and how many probes are
+// expected to have been lost and logged in each state.
+data Tally { log_likelihood: F64, moves: Matrix, lost: Vector, logged: Vector }
+
+fn tally_of(plan: Plan, link: Model) -> Tally {
   size = link.states.size
   slopes = plan.slopes(link)
 
@@ -106,6 +145,13 @@ fn survey(plan: Plan, at: [F64]) -> Point {
     }
   }
 
+  Tally { log_likelihood: slopes.log_likelihood, moves, lost, logged }
+}
+
+fn survey(plan: Plan, at: [F64]) -> Point {
+  link = model_at(at)
+  Tally { log_likelihood, moves, lost, logged } = tally_of(plan, link)
+
   // The slope by some log odds is how often that thing happened, less how often it was due to.
   var slope = List<F64>()
   for i, state in link.states {
@@ -120,7 +166,7 @@ fn survey(plan: Plan, at: [F64]) -> Point {
     }
   }
 
-  Point { at, height: slopes.log_likelihood, slope }
+  Point { at, height: log_likelihood, slope }
 }
 
 fn coordinates_of(link: Model) -> List<F64> {

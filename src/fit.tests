@@ -75,7 +75,9 @@ test "a log with one outcome only has the independent fit" {
 // Which states are bad goes by their order.
 test "a fit has its states in order of loss, wherever the climb began" (seed: Int) {
   plan = plan_of(samples.log_of(samples.bursty, 1000, 3))
-  found = refine(plan, samples.random_model(seed))
-  expect found.link.states.map(state => state.loss).is_sorted()
-  expect found.log_likelihood.is_near(plan.log_likelihood(found.link), 1e-6)
+  peak = refine(plan, samples.random_model(seed))
+  for found in [peak, held_to_logged_time(plan, samples.random_model(seed))] {
+    expect found.link.states.map(state => state.loss).is_sorted()
+    expect found.log_likelihood.is_near(plan.log_likelihood(found.link), 1e-6)
+  }
 }

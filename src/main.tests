@@ -146,7 +146,7 @@ test "bunched loss is set beside independent loss, and a short log gets a warnin
   expected = """
     Lessons of 45 min, interrupted by 3 lost probes in a row (3 s)
                                 Interrupted          Uninterrupted lessons
-      Estimate                  once every 12.1 min  2.25%
+      Estimate                  once every 12.1 min  2.19%
       If loss were independent  once every 35.4 h    97.91%
       Seen in this log          1 time in 10 min     no whole lesson was logged
       The log is shorter than 10 lessons, so the estimate is rough.
