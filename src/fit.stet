@@ -23,8 +23,10 @@ const max_log_odds = 28.0
 pub fn each_size(plan: Plan, loss: F64) -> List<Fit> {
   claim result.size > 0 and result[0].link.states.size == 1
   claim identical(result[0].link.states[0].loss, loss)
-  claim identical(result[0].log_likelihood, plan.log_likelihood(result[0].link))
   claim result.size == if loss == 0.0 or loss == 1.0 { 1 } else { 3 }
+
+  // No model can win on a likelihood that isn't its own.
+  claim every fit in result { identical(fit.log_likelihood, plan.log_likelihood(fit.link)) }
 
   independent = Model { states: [State { loss, moves: [1.0] }] }
   var fits: List<Fit> = [
@@ -97,6 +99,8 @@ fn refine(plan: Plan, start: Model) -> Fit {
 // spells that were mostly unseen, and so counts time off as loss. This keeps how often the link
 // changes state, and resizes its stays to give each state just its share of the logged probes.
 fn held_to_logged_time(plan: Plan, link: Model) -> Fit {
+  claim identical(result.log_likelihood, plan.log_likelihood(result.link))
+
   size = link.states.size
   Tally { lost, logged, .. } = tally_of(plan, link)
 
