@@ -54,6 +54,7 @@ fn read_log(file: cli.FileOrDash?) -> List<Probe> {
 
 fn main() -> u8 {
   // There's no report if any line was refused.
+  claim before report.write(_, _, _) { probes.parse_line never failed }
   claim before io.write_stdout(_) { probes.parse_line never failed }
   claim if probes.parse_line failed _ { result != 0 }
 

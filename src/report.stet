@@ -118,8 +118,11 @@ fn lesson_section(found: Findings, interval: Duration) -> Text {
     chosen = found.fits[found.chosen].link
     cells[1][0] == "Estimate"
       and cells[1][2] == wording.chance(found.lesson.chance_uninterrupted(chosen))
-      and (found.counts.lost == found.counts.probes
-        or cells[1][1] == wording.rate(found.lesson.interruptions_per_probe(chosen), interval))
+      and if found.counts.lost == found.counts.probes {
+        cells[1][1] == "all the time"
+      } else {
+        cells[1][1] == wording.rate(found.lesson.interruptions_per_probe(chosen), interval)
+      }
   }
 
   (lesson, record, counts) = (found.lesson, found.record, found.counts)
