@@ -15,11 +15,15 @@ test "a long log's chance is what one probe at a time gives" (seed: Int, log: Li
   link = samples.random_model(seed)
   var chances = link.shares(), expected = 0.0
   for (outcome, more) in log {
+    // Adding each probe straight to a large total would gather too much rounding error.
+    var subtotal = 0.0
     for _ in 0..=more {
       chances = link.step(outcome).forward(chances)
-      expected += chances.sum().ln()
+      subtotal += chances.sum().ln()
       chances = matrix.normalized(chances)
     }
+
+    expected += subtotal
   }
 
   planned = plan(log.map(((outcome, more)) => Run { outcome, length: Int(more) + 1 }))
