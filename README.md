@@ -30,7 +30,8 @@ The report counts the probes, compares the models and lists the bad spells. It e
 With no file, or `-`, it reads standard input. It exits with 1 for a bad line or a log with no
 probes, with 2 for a bad option or a file that can't be read, and with 3 if it can't write the
 report. On four cores, a month of probes at one a second typically takes a few seconds, and a year
-about half a minute and 1.5 GB.
+about half a minute and 1.5 GB. Time also grows with the probes in a lesson, and memory with those
+in a dropout, which only matters if `--interval` is well under a millisecond.
 
 ## The log
 Each line has a probe's number, and `ok` or `lost`. Numbers go up by one for each interval, even
@@ -48,8 +49,8 @@ while the logger is off. Lines may be repeated, and in any order.
 - It fits independent loss, and hidden Markov models of two and three states, by maximum likelihood.
   The link goes on changing state while the logger is off, but nothing is seen of it.
 - It resizes each state's stays to give it just its share of the logged probes, so that a bad spell
-  which touches time off isn't stretched into it. Every model then loses as much as the log did, and
-  they only differ in how that loss bunches.
+  which touches time off adds no loss that wasn't seen. Every model then loses as much as the log
+  did, and they only differ in how that loss bunches.
 - It chooses the model with the lowest BIC, which charges ln(probes) for each parameter.
 - It labels a probe bad if, given the whole log, the link was more likely than not in a bad state.
 - The typical length and rate of bad spells come from the model. So they include spells too short to
