@@ -58,6 +58,10 @@ while the logger is off. Lines may be repeated, and in any order.
 - The lesson's chance is worked out exactly from the chosen model, for a random start time. It has
   no error bars, and the model knows nothing of the time of day. Compare it with the row "Seen in
   this log", which uses no model.
+- An outage is one interruption, however long it lasts, so a link that's down for most of a day may
+  be interrupted just "once every 24 h". When outages are long, the chance is the better guide.
+- Loss at regular intervals, such as at satellite handovers, has no model of its own, and its spells
+  can mislead. If every tenth probe is lost, every second one may be labeled as a spell.
 
 ## What's proved, and what isn't
 These are proved for every run that finishes. It isn't proved that a run never crashes.
