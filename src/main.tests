@@ -191,6 +191,21 @@ test "a bad line stops the run, wherever it is" with scenarios {
   })
 }
 
+test "a log whose numbering restarts is refused" with scenarios {
+  // A probe goes out each minute. Five of the first 20 are lost, and then the numbers start again.
+  var log = ""
+  for n in 1..=20 { log.add("{n} {if 5 <= n <= 9 { "lost" } else { "ok" }}\n") }
+  for n in 1..=20 { log.add("{n} ok\n") }
+
+  with_tool(() => {
+    expect run_command("--interval 1m --dropout 1m", input: log) == CommandResult {
+      exit_code: 1,
+      stderr: "lossburst: line 25: probe 5 had the opposite result long before, so the numbering "
+        + "may have restarted (a longer --max-late allows later replies)\n",
+    }
+  })
+}
+
 test "a bad option is refused" with scenarios {
   with_tool(() => {
     for (options, message) in [
