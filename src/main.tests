@@ -206,6 +206,73 @@ test "a log whose numbering restarts is refused" with scenarios {
   })
 }
 
+// With so few numbers, most generated logs have lines that disagree.
+type FewNumbers = Int where 0 <= it < 6
+
+// An entry that's none is a line with no probe on it.
+fn log_of(entries: [(FewNumbers, Bool)?]) -> Text {
+  entries
+    .map(entry => match entry {
+      some((number, is_lost)) => "{number} {if is_lost { "lost" } else { "ok" }}\n"
+      none => "# a comment\n"
+    })
+    .join("")
+}
+
+// The rule, one probe at a time. Returns the line number and the probe's number to report.
+fn plain_restart(entries: [(FewNumbers, Bool)?], max_late: Int) -> (Int, Int)? {
+  var found = List<(Int, Int)>()
+  for number in 0..6 {
+    lost = entries.find((number, true)) else continue
+    answered = entries.find((number, false)) else continue
+    between = entries[min(lost, answered) + 1..max(lost, answered)]
+    if between.any(entry => entry is some((other, _)) and other > number + max_late) {
+      found.push((max(lost, answered) + 1, number))
+    }
+  }
+
+  found.min()
+}
+
+test "a log is refused just if a probe's result changes too late" (
+  entries: [(FewNumbers, Bool)?; 10],
+) with scenarios {
+  log = log_of(entries) + "9 ok\n"
+  with_tool(() => {
+    // The ten minutes that a reply may take are two probes.
+    outcome = run_command("--interval 5m", input: log)
+    if plain_restart(entries, 2) is some((line_number, number)) {
+      expect outcome.exit_code == 1 and outcome.stdout == ""
+      expect outcome.stderr.starts_with("lossburst: line {line_number}: probe {number} ")
+    } else {
+      expect outcome.exit_code == 0 and outcome.stderr == ""
+    }
+  })
+}
+
+test "a logger that keeps restarting is refused, or is told its true loss" (
+  sessions: [[Bool; 3]; 3],
+) with scenarios {
+  // Each session has 20 probes, a minute apart, and its first three may be lost.
+  var log = "", lost = 0
+  for losses in sessions {
+    for n in 0..20 {
+      log.add("{n} {if n < 3 and losses[n] { "lost" } else { "ok" }}\n")
+    }
+
+    lost += losses.count(is_lost => is_lost)
+  }
+
+  with_tool(() => {
+    outcome = run_command("--interval 1m", input: log)
+    if outcome.stdout == "" {
+      expect outcome.exit_code == 1 and outcome.stderr.contains("may have restarted")
+    } else {
+      expect outcome.stdout.contains(" ({(100.0 * F64(lost) / 60.0).to_fixed(2)}%)\n  Repeats")
+    }
+  })
+}
+
 test "a bad option is refused" with scenarios {
   with_tool(() => {
     for (options, message) in [
