@@ -1,19 +1,20 @@
 # Notes
 
 ## Open questions
-- **Should we refuse a log whose numbering restarts?** Its later probes are taken for repeats of the
-  earlier ones, which hides loss.
 - **Should we give a spell's length if the logger never saw one begin or end?** We do, but it then
   rests on how long the logger was off.
 
 ## Rules that must always hold
-1. Every probe counts exactly once, even when its replies arrive twice or out of order.
+1. In a log that's accepted, every probe counts exactly once, even when its replies arrive twice or
+   out of order.
 2. Time when the logger was off is never counted as loss, or labeled as a bad spell. So a model's
    long-run loss is the log's own, even if its losses touch time off or an end of the log.
 3. A bursty model is chosen only when it beats independent loss, after a penalty for its extra
    parameters.
 4. The chance of an uninterrupted lesson is the one that the chosen model really gives.
 5. A line that can't be understood stops the run. It's never skipped or guessed at.
+6. A log is refused as restarted just if, between a probe's first line and its first line with the
+   opposite result, there's a line for a probe that's numbered more than `--max-late` above it.
 
 ## Other rules
 - A number with no line is time off.
@@ -28,8 +29,10 @@
 - A tie between models goes to the simpler one. If every probe had the same outcome, only
   independent loss is fitted.
 - A chance or a share is never rounded to 0% or 100%. It's shown as <0.01% or >99.99%.
-- `--lesson` and `--dropout` are rounded up to whole probes, and a dropout can't be longer than the
-  lesson. Only losses inside a lesson count toward interrupting it.
+- `--lesson`, `--dropout` and `--max-late` must be more than zero, and are rounded up to whole
+  probes. A dropout can't be longer than the lesson. Only losses inside a lesson count toward
+  interrupting it.
+- If a log has a bad line and also restarts, the bad line is the one that's named.
 - An outage is one interruption, however long it lasts. Time off never joins two runs of loss.
 - "Seen in this log" lays whole lessons end to end in each stretch that the logger was on.
 - The report calls its estimate rough if the log has less time in it than ten lessons.

@@ -25,17 +25,19 @@ The report counts the probes, compares the models and lists the bad spells. It e
 | `--interval TIME` | `1s` | The time from one probe number to the next, such as `200ms` |
 | `--lesson TIME` | `45m` | How long a lesson lasts |
 | `--dropout TIME` | `3s` | How long every probe has to be lost, to interrupt a lesson |
+| `--max-late TIME` | `10m` | How late a reply can be, before it's taken for restarted numbering |
 | `--all-spells` | | List every likely bad spell, and not just the ten longest |
 
-With no file, or `-`, it reads standard input. It exits with 1 for a bad line or a log with no
-probes, with 2 for a bad option or a file that can't be read, and with 3 if it can't write the
-report. On four cores, a month of probes at one a second typically takes a few seconds, and a year
-about half a minute and 1.5 GB. Time also grows with the probes in a lesson, and memory with those
-in a dropout, which only matters if `--interval` is well under a millisecond.
+With no file, or `-`, it reads standard input. It exits with 1 for a bad line, restarted numbering or
+a log with no probes, with 2 for a bad option or a file that can't be read, and with 3 if it can't
+write the report. On four cores, a month of probes at one a second typically takes a few seconds,
+and a year about half a minute and 1.5 GB. Time also grows with the probes in a lesson, and memory
+with those in a dropout, which only matters if `--interval` is well under a millisecond.
 
 ## The log
 Each line has a probe's number, and `ok` or `lost`. Numbers go up by one for each interval, even
-while the logger is off. Lines may be repeated, and in any order.
+while the logger is off. Lines may be repeated, and in any order, except that two which disagree
+about a probe can't be far apart (see below).
 
     1 ok
     3 ok      # a comment
@@ -44,6 +46,26 @@ while the logger is off. Lines may be repeated, and in any order.
     3 ok      # a repeat, which counts once
     4 lost
     900 ok    # 5 to 899 have no lines, so the logger was off
+
+### Restarted numbering
+If the numbers start again or wrap, new probes look like late replies to old ones, which would hide
+loss. So take a probe's first line, and its first line with the opposite result. If any line between
+them is for a probe that's numbered more than `--max-late` above it, the log is refused, and the
+earliest such second line is named. Renumber the log, or raise `--max-late` if replies really are
+that late.
+
+Lines that agree never cause this, in any order. Logs that are each accepted, and share no probe,
+can be joined in any order, or given twice.
+
+A restart still goes unnoticed if:
+- every number that's used again has the same result as before, or already had both results;
+- the results only differ within `--max-late` of the highest number so far, as when the logger
+  restarts, or its numbers wrap, after no longer than that;
+- the log was sorted by number afterward, which puts the lines that disagree side by side;
+- or no number is used again. The probes are then taken in the order of their numbers.
+
+In all but the last case, probes that share a number count as one, so look for more repeats or late
+replies than you'd expect.
 
 ## How it works
 - It fits independent loss, and hidden Markov models of two and three states, by maximum likelihood.

@@ -7,16 +7,18 @@ import ./findings
 import ./lesson { Lesson, probes_in }
 import ./probes { Probe }
 import ./report
+import ./restarts
 
 type Period = Duration where it > 0s, "must be more than zero"
 
 // Learns a link's good and bad spells from a log with lines such as "17 ok" and "18 lost".
 data Options {
-  file: cli.FileOrDash?,  // the log, or standard input if there's none
-  interval: Period = 1s,  // the time from one probe number to the next
-  lesson: Period = 45m,   // how long a lesson lasts
-  dropout: Period = 3s,   // how long every probe has to be lost, to interrupt a lesson
-  all_spells: Bool,       // list every likely bad spell, and not just the ten longest
+  file: cli.FileOrDash?,   // the log, or standard input if there's none
+  interval: Period = 1s,   // the time from one probe number to the next
+  lesson: Period = 45m,    // how long a lesson lasts
+  dropout: Period = 3s,    // how long every probe has to be lost, to interrupt a lesson
+  max_late: Period = 10m,  // how late a reply can be, before it's taken for restarted numbering
+  all_spells: Bool,        // list every likely bad spell, and not just the ten longest
 } where dropout <= lesson, "--dropout is longer than --lesson"
 
 Options is cli.Cli {
@@ -24,11 +26,22 @@ Options is cli.Cli {
   interval as "--interval TIME"
   lesson as "--lesson TIME"
   dropout as "--dropout TIME"
+  max_late as "--max-late TIME"
 }
 
 type BadLine { line_number: Int, problem: probes.Problem }
+type Restart { line_number: Int, probe_number: Int }
 
-fn read_log(file: cli.FileOrDash?) -> List<Probe> {
+Restart is Shown {
+  fn text(self) -> LogLine {
+    what: LogLine = "probe {@probe_number} had the opposite result long before"
+    advice: LogLine = "a longer --max-late allows later replies"
+    "line {@line_number}: {what}, so the numbering may have restarted ({advice})"
+  }
+}
+
+// `max_late` is in probes.
+fn read_log(file: cli.FileOrDash?, max_late: Int) -> List<Probe> {
   // Each probe that's parsed is kept, and there are no others.
   claim if succeeds {
     every probes.parse_line(_) returned parsed {
@@ -42,12 +55,19 @@ fn read_log(file: cli.FileOrDash?) -> List<Probe> {
     }
   }
 
-  var lines = List<Probe>(), line_number = 0
+  var lines = List<Probe>(), line_numbers = List<Int>(), line_number = 0
   io.reader_or_stdin(file?.path()).each_line(line => {
     line_number += 1
     parsed = probes.parse_line(line) catch problem { fail BadLine { line_number, problem } }
-    if parsed is some(probe) { lines.push(probe) }
+    if parsed is some(probe) {
+      lines.push(probe)
+      line_numbers.push(line_number)
+    }
   })
+
+  if restarts.find(lines, max_late) is some(at) {
+    fail Restart { line_number: line_numbers[at], probe_number: lines[at].number }
+  }
 
   lines
 }
@@ -60,13 +80,14 @@ fn main() -> u8 {
 
   // The whole log is analyzed.
   claim before findings.of(analyzed, _) {
-    any read_log(_) returned log { analyzed == log }
+    any read_log(_, _) returned log { analyzed == log }
   }
 
   options = cli.read<Options>("lossburst") catch e { return cli.report(e) }
-  lines = read_log(options.file) catch e {
+  lines = read_log(options.file, probes_in(options.max_late, options.interval)) catch e {
     return match e {
       BadLine(bad) => io.report(1, "lossburst: line {bad.line_number}: {bad.problem.message}")
+      Restart(restart) => io.report(1, "lossburst: {restart}")
       io.Error(reason) => io.report(2, "lossburst: {reason}")
     }
   }

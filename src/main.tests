@@ -206,6 +206,45 @@ test "a log whose numbering restarts is refused" with scenarios {
   })
 }
 
+test "a reply may be ten minutes late, or as late as --max-late says" with scenarios {
+  with_tool(() => {
+    for (options, log) in [
+      ("", "1 lost\n601 ok\n1 ok\n"),
+      ("--max-late 600500ms", "1 lost\n602 ok\n1 ok\n"),
+      ("--max-late 1ms", "1 lost\n2 ok\n1 ok\n"),
+    ] {
+      expect run_command(options, input: log).stdout
+        .contains("  Lost          0 (0.00%)\n  Repeats       1\n  Late replies  1\n")
+    }
+
+    for (options, log, line_number) in [
+      ("", "# station 7\n1 ok\n602 ok\n1 ok\n1 lost\n", 5),
+      ("--max-late 600500ms", "1 lost\n\n603 ok\n1 ok\n", 4),
+      ("--max-late 1ms", "1 lost\n3 ok\n1 ok\n", 3),
+    ] {
+      refusal = run_command(options, input: log)
+      expect refusal.exit_code == 1 and refusal.stdout == ""
+      expect refusal.stderr.starts_with("lossburst: line {line_number}: probe 1 ")
+    }
+  })
+}
+
+test "logs that were joined out of order, and given twice, aren't a restart" with scenarios {
+  expected = """
+    Log
+      Probes        4, numbered 1 to 5001 (4 s)
+      Lost          0 (0.00%)
+      Repeats       6
+      Late replies  1
+
+    """
+
+  log = "5000 ok\n5001 ok\n1 lost\n2 ok\n1 ok\n".repeat(2)
+  with_tool(() => {
+    expect run_command("", input: log).stdout.starts_with(expected)
+  })
+}
+
 // With so few numbers, most generated logs have lines that disagree.
 type FewNumbers = Int where 0 <= it < 6
 
@@ -277,6 +316,7 @@ test "a bad option is refused" with scenarios {
   with_tool(() => {
     for (options, message) in [
       ("--interval 0s", "must be more than zero"),
+      ("--max-late 0s", "must be more than zero"),
       ("--lesson 2s", "--dropout is longer than --lesson"),
     ] {
       refusal = run_command("log {options}")

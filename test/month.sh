@@ -12,3 +12,16 @@ grep -Eq '^  Typical length  3[2-5](\.[0-9])? s ' report
 # The same lines, first backward and then again, give the same report but for the repeats.
 { sort -rn log; cat log; } | "$PROGRAM" --all-spells > untidy_report
 sed 's/^  Repeats  .*/  Repeats       2,592,000/' report | diff - untidy_report
+
+# So does a month in which every answered probe was first given up on, but for the late replies.
+awk '$2 == "ok" { print $1, "lost" } { print }' log | "$PROGRAM" --all-spells > late_report
+grep -Ev '^  (Repeats|Late replies)  ' report > expected
+grep -Ev '^  (Repeats|Late replies)  ' late_report | diff expected -
+
+# Numbers that wrap at 65536 are refused, soon after they first do.
+code=0
+awk '{ print $1 % 65536, $2 }' log | "$PROGRAM" > wrapped_report 2> err || code=$?
+test "$code" = 1
+test ! -s wrapped_report
+line=$(awk '{ n = $1 % 65536 } n in was && was[n] != $2 { print NR; exit } { was[n] = $2 }' log)
+grep -q "^lossburst: line $line: probe $((line % 65536)) .* may have restarted" err
