@@ -94,6 +94,44 @@ test "losses just after the logger starts aren't stretched into its time off" wi
   })
 }
 
+// The lines for these probe numbers.
+fn session(first: Int, last: Int, is_lost: fn(Int) -> Bool) -> Text {
+  var log = ""
+  for n in first..=last { log.add("{n} {if is_lost(n) { "lost" } else { "ok" }}\n") }
+  log
+}
+
+test "an outage that nobody saw begin or end has no length or rate" with scenarios {
+  expected = """
+    Hidden states
+      State     Loss  Share of time  Mean stay
+      good    <0.01%         50.00%    unknown
+      bad    >99.99%         50.00%    unknown
+
+    Bad spells
+      Typical length  unknown, since no spell was seen to begin or end
+      How often       unknown
+      Labeled         1 in this log
+
+    Likely bad spells
+          First       Last  Length      Lost
+      100000001  100000030    30 s  30 of 30  may be longer
+
+    Lessons of 10 s, interrupted by 3 lost probes in a row (3 s)
+                                Interrupted      Uninterrupted lessons
+      Estimate                  unknown          50.00%
+      If loss were independent  once every 16 s  49.22%
+      Seen in this log          1 time in 60 s   3 of 6
+      The log is shorter than 10 lessons, so the estimate is rough.
+
+    """
+
+  log = session(1, 30, _ => false) + session(100_000_001, 100_000_030, _ => true)
+  with_tool(() => {
+    expect run_command("--lesson 10s", input: log).stdout.ends_with(expected)
+  })
+}
+
 test "only the ten longest spells are listed, unless all are asked for" with scenarios {
   // These twelve bursts last from 3 to 14 probes.
   log = log_losing(n => 10 <= n % 50 < 13 + n / 50)
