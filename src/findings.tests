@@ -68,6 +68,80 @@ test "every model loses just as much as the log did, wherever the time off falls
   }
 }
 
+// Forty probes, and then some time off.
+data Visit { weather: Weather, off: Doublings }
+type Weather = clear | dead | choppy | failing | recovering
+
+fn log_of_visits(visits: [Visit]) -> List<Probe> {
+  var lines = List<Probe>(), number = 0
+  for visit in visits {
+    for at in 0..40 {
+      is_lost = match visit.weather {
+        :clear => false
+        :dead => true
+        :choppy => at % 7 != 3
+        :failing => at >= 20
+        :recovering => at < 20
+      }
+
+      lines.push(Probe { number: number + at, is_lost })
+    }
+
+    number += 40 + (1 << visit.off) - 1
+  }
+
+  lines
+}
+
+test "a figure is unknown just if it rests on spells that nobody saw begin or end" (
+  visits: [Visit; 3],
+) {
+  lines = log_of_visits(visits)
+  found = of(lines, short_lesson)
+  is_unseen = not found.spells.is_empty() and found.spells.all(spell => {
+    not lines.any(line => line.number == spell.first - 1 or line.number == spell.last + 1)
+  })
+
+  has_outage = found.spells.any(spell => {
+    lines.all(line => line.is_lost or not (spell.first <= line.number <= spell.last))
+  })
+
+  for row in report.write(found, 1s, false).lines() {
+    name = row.words().first() else ""
+    expect row.contains("unknown") == match name {
+      "good" | "bad" | "Typical" | "How" => is_unseen
+      "Estimate" => is_unseen and has_outage
+      else => false
+    }
+  }
+}
+
+test "if the link only changed while the logger was off, no time depends on for how long" (
+  is_dead: [Bool; 3],
+  off: Doublings,
+) {
+  times = [max(off, 1), 20].map(doublings => {
+    visits =
+      is_dead.map(dead => Visit { weather: if dead { :dead } else { :clear }, off: doublings })
+    text = report.write(of(log_of_visits(visits), short_lesson), 1s, false)
+
+    // These are the mean stays, the typical length, and the rates of spells and of interruptions.
+    var cells = List<Text>()
+    for row in text.lines() {
+      columns = row.split_text("  ").map(cell => cell.trim()).filter(cell => cell != "")
+      match columns {
+        ["good" | "bad", _, _, stay] => cells.push(stay)
+        ["Typical length" | "How often" | "Estimate", time, ..] => cells.push(time)
+        else => {}
+      }
+    }
+
+    cells
+  })
+
+  expect not times[0].is_empty() and times[0] == times[1]
+}
+
 test "the spells are labeled by the model that's chosen" {
   (truth, chosen, other) = each((samples.bursty, 1, 0), (samples.stormy, 2, 1))
   log = samples.log_of(truth, 10_000, 4)
