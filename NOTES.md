@@ -1,8 +1,9 @@
 # Notes
 
 ## Open questions
-- **Should we give a spell's length if the logger never saw one begin or end?** We do, but it then
-  rests on how long the logger was off.
+- **Should a state's stay be unknown if only other states' spells were seen to begin or end?** One
+  such spell is enough for every figure to be given. So a bursty day, two years off and a dead day
+  give the dead state a mean stay of 222 days, which rests on the time off.
 
 ## Rules that must always hold
 1. In a log that's accepted, every probe counts exactly once, even when its replies arrive twice or
@@ -15,6 +16,9 @@
 5. A line that can't be understood stops the run. It's never skipped or guessed at.
 6. A log is refused as restarted just if, between a probe's first line and its first line with the
    opposite result, there's a line for a probe that's numbered more than `--max-late` above it.
+7. If there are labeled spells, listed or not, and none was seen to begin or end, their typical
+   length, how often they come and every mean stay are unknown. If one of them also lost all of its
+   probes, so is the estimate's rate of interruptions. No other figure is ever unknown.
 
 ## Other rules
 - A number with no line is time off.

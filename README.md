@@ -77,6 +77,11 @@ replies than you'd expect.
 - It labels a probe bad if, given the whole log, the link was more likely than not in a bad state.
 - The typical length and rate of bad spells come from the model. So they include spells too short to
   pick out, and there are often fewer labels than that rate implies.
+- A labeled spell was seen to begin if the probe just before it was logged, and to end if the one
+  just after it was. If there are labeled spells and none was seen to do either, the model's times
+  would only reflect how long the logger was off. So "Typical length", "How often" and each "Mean
+  stay" read `unknown`. If one of those spells lost every probe, the estimate's "Interrupted" does
+  too. The lesson's chance is still given.
 - The lesson's chance is worked out exactly from the chosen model, for a random start time. It has
   no error bars, and the model knows nothing of the time of day. Compare it with the row "Seen in
   this log", which uses no model.
@@ -96,7 +101,7 @@ These are proved for every run that finishes. It isn't proved that a run never c
 | A model with hidden states is chosen only if its BIC is lower than that of independent loss at the log's own loss rate. No model that was fitted has a lower BIC, and a tie goes to the one that's listed first. Each BIC uses the likelihood that's worked out for that very model. | The fits, working out a likelihood, and that two states are listed before three. |
 | A probe is in a labeled spell just if its chance of being bad, worked out from the chosen model, is over a half. Spells never include time off, overlap or touch. | That chance, which states are bad, and a spell's losses and "may be longer". |
 | When the longest spells are picked, none that's left out is longer than one that's kept. | Putting those ten in the report. |
-| The "Estimate" row is worked out from the chosen model. If every probe was lost, it says "all the time" in place of a rate. | The arithmetic of its chance and its rate, rounding them, laying out the table, and passing on the options. |
+| The "Estimate" row is worked out from the chosen model. In place of a rate, it says "all the time" if every probe was lost, and `unknown` if no spell was seen to begin or end and one lost all of its probes. | The arithmetic of its chance and its rate, rounding them, laying out the table, and passing on the options. |
 
 How the rest is tested:
 - Likelihoods, each probe's chance of being bad, and the lesson's chance are compared with sums over

@@ -132,6 +132,45 @@ test "an outage that nobody saw begin or end has no length or rate" with scenari
   })
 }
 
+test "an unseen spell that had some replies keeps its rate of interruptions" with scenarios {
+  answered = [1004, 1010, 1015, 1023, 1029, 1038]
+  log = session(1, 40, _ => false) + session(1001, 1040, n => not answered.has(n))
+  expected = """
+      good   <0.01%         50.00%    unknown
+      bad    85.00%         50.00%    unknown
+
+    Bad spells
+      Typical length  unknown, since no spell was seen to begin or end
+      How often       unknown
+
+    """
+
+  with_tool(() => {
+    text = run_command("--lesson 10s", input: log).stdout
+    expect text.contains(expected)
+    expect text.contains("  Estimate                  once every 21.6 s  50.67%\n")
+  })
+}
+
+test "a spell that was only seen to end is still timed" with scenarios {
+  log = session(1, 30, _ => false) + session(1001, 1045, n => n <= 1015)
+  expected = """
+      good    <0.01%         80.00%    111.6 s
+      bad    >99.99%         20.00%     27.9 s
+
+    Bad spells
+      Typical length  27.9 s on average
+      How often       once every 2.3 min
+
+    """
+
+  with_tool(() => {
+    text = run_command("--lesson 10s", input: log).stdout
+    expect text.contains(expected)
+    expect text.contains("  Estimate                  once every 2.5 min  76.80%\n")
+  })
+}
+
 test "only the ten longest spells are listed, unless all are asked for" with scenarios {
   // These twelve bursts last from 3 to 14 probes.
   log = log_losing(n => 10 <= n % 50 < 13 + n / 50)

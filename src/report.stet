@@ -17,7 +17,7 @@ pub fn write(found: Findings, interval: Duration, lists_all_spells: Bool) -> Tex
   if link.states.size == 1 {
     sections.push("Bad spells\n  None, since no bursty model beats independent loss.\n")
   } else {
-    sections.push(states_section(link, interval))
+    sections.push(states_section(link, found.spells, interval))
     sections.push(spells_section(link, found.spells, interval))
   }
 
@@ -64,11 +64,16 @@ fn name_of(link: Model) -> Text {
   if link.states.size == 1 { "independent loss" } else { "{link.states.size} hidden states" }
 }
 
-fn states_section(link: Model, interval: Duration) -> Text {
+fn states_section(link: Model, labeled: [Spell], interval: Duration) -> Text {
   shares = link.shares()
   var rows: List<List<Text>> = [["State", "Loss", "Share of time", "Mean stay"]]
   for at, state in link.states {
-    stay = time_of(link.mean_stay(at), interval)
+    stay = if spells.are_untimed(labeled) {
+      "unknown"
+    } else {
+      time_of(link.mean_stay(at), interval)
+    }
+
     rows.push([
       if spells.is_bad(link, at) { "bad" } else { "good" },
       percent(state.loss),
@@ -82,9 +87,15 @@ fn states_section(link: Model, interval: Duration) -> Text {
 
 fn spells_section(link: Model, labeled: [Spell], interval: Duration) -> Text {
   pattern = spells.pattern_of(link)
+  var length = "unknown, since no spell was seen to begin or end", rate = "unknown"
+  if not spells.are_untimed(labeled) {
+    length = "{time_of(pattern.mean_length, interval)} on average"
+    rate = wording.rate(pattern.starts_per_probe, interval)
+  }
+
   "Bad spells\n" + indented_table([
-    ["Typical length", "{time_of(pattern.mean_length, interval)} on average"],
-    ["How often", wording.rate(pattern.starts_per_probe, interval)],
+    ["Typical length", length],
+    ["How often", rate],
     ["Labeled", "{labeled.size.with_commas()} in this log"],
   ])
 }
@@ -105,7 +116,7 @@ fn spell_list(labeled: [Spell], interval: Duration, lists_all: Bool) -> Text {
       "{spell.lost} of {spell.length()}",
     ]
 
-    if spell.is_cut_short { row.push("may be longer") }
+    if spell.is_cut_short() { row.push("may be longer") }
     rows.push(row)
   }
 
@@ -120,6 +131,8 @@ fn lesson_section(found: Findings, interval: Duration) -> Text {
       and cells[1][2] == wording.chance(found.lesson.chance_uninterrupted(chosen))
       and if found.counts.lost == found.counts.probes {
         cells[1][1] == "all the time"
+      } else if has_untimed_outage(found.spells) {
+        cells[1][1] == "unknown"
       } else {
         cells[1][1] == wording.rate(found.lesson.interruptions_per_probe(chosen), interval)
       }
@@ -131,10 +144,20 @@ fn lesson_section(found: Findings, interval: Duration) -> Text {
   is_dead = counts.lost == counts.probes
 
   var rows: List<List<Text>> = [["", "Interrupted", "Uninterrupted lessons"]]
-  var links: List<(Text, Model)> = [("Estimate", found.link())]
-  if found.chosen > 0 { links.push(("If loss were independent", found.fits[0].link)) }
-  for (name, link) in links {
-    rate = wording.rate(lesson.interruptions_per_probe(link), interval)
+  var links: List<(Text, Model, Bool)> = [
+    ("Estimate", found.link(), has_untimed_outage(found.spells)),
+  ]
+  if found.chosen > 0 {
+    links.push(("If loss were independent", found.fits[0].link, false))
+  }
+
+  for (name, link, is_rate_unknown) in links {
+    rate = if is_rate_unknown {
+      "unknown"
+    } else {
+      wording.rate(lesson.interruptions_per_probe(link), interval)
+    }
+
     chance = wording.chance(lesson.chance_uninterrupted(link))
     rows.push([name, if is_dead { "all the time" } else { rate }, chance])
   }
@@ -159,6 +182,11 @@ fn lesson_section(found: Findings, interval: Duration) -> Text {
   }
 
   section
+}
+
+// An outage is one interruption, so if its length is unknown, so is the rate of interruptions.
+fn has_untimed_outage(labeled: [Spell]) -> Bool {
+  spells.are_untimed(labeled) and labeled.any(spell => spell.lost == spell.length())
 }
 
 fn indented_table(rows: [List<Text>], alignments: [Align] = []) -> Text {

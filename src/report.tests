@@ -20,8 +20,8 @@ fn findings_choosing(chosen: Int) -> Findings {
     ],
     chosen,
     spells: [
-      Spell { first: 101, last: 104, lost: 3, is_cut_short: true },
-      Spell { first: 2000, last: 2059, lost: 15, is_cut_short: false },
+      Spell { first: 101, last: 104, lost: 3, is_start_seen: false, is_end_seen: true },
+      Spell { first: 2000, last: 2059, lost: 15, is_start_seen: true, is_end_seen: true },
     ],
     lesson: Lesson { length: 120, dropout: 3 },
     record: Record { interruptions: 12, lessons: 59, uninterrupted_lessons: 49 },
@@ -95,12 +95,37 @@ test "a link is only called dead if it lost every probe" {
 fn spells_of(lengths: [Int]) -> List<Spell> {
   List.filled_by(lengths.size, at => {
     first = 100 * at
-    Spell { first, last: first + lengths[at] - 1, lost: 40 - lengths[at], is_cut_short: false }
+    Spell {
+      first,
+      last: first + lengths[at] - 1,
+      lost: 40 - lengths[at],
+      is_start_seen: true,
+      is_end_seen: true,
+    }
   })
 }
 
 fn first_probes_in(list: Str) -> List<Int> {
   list.lines().filter_map(line => line.words().first()?.to_int())
+}
+
+test "a spell that's too short to be listed still decides what's unknown" {
+  var found = findings_choosing(2)
+  found.spells = spells_of([5] + List.filled(10, 30))
+    .map(spell => { Spell { ..spell, is_start_seen: false, is_end_seen: false } })
+
+  (is_start_seen, is_end_seen, lost, unknowns) = each(
+    (false, false, 4, 5),  // Three stays, the typical length and how often
+    (false, false, 5, 6),  // The estimate's rate too
+    (true, false, 5, 0),
+    (false, true, 5, 0),
+  )
+  found.spells[0] = Spell { first: 0, last: 4, lost, is_start_seen, is_end_seen }
+  expect write(found, 5s, each(false, true)).count("unknown") == unknowns
+}
+
+test "a bursty model with no labeled spells keeps its figures" {
+  expect not write(Findings { ..findings_choosing(2), spells: [] }, 5s, false).contains("unknown")
 }
 
 test "the short list has the longest spells, in order, and not those that lost most" {

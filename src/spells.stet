@@ -35,11 +35,20 @@ pub fn pattern_of(link: Model) -> Pattern {
   Pattern { mean_length: bad_share / starts_per_probe, starts_per_probe }
 }
 
-// `first` and `last` are probe numbers. A spell is cut short if it touches time off or an end of
-// the log, so that it may have been longer.
-pub data Spell { first: Int, last: Int, lost: Int, is_cut_short: Bool }
+// `first` and `last` are probe numbers. A spell's start was seen if the probe just before it was
+// logged, and its end if the one just after it was.
+pub data Spell { first: Int, last: Int, lost: Int, is_start_seen: Bool, is_end_seen: Bool }
 
 pub fn Spell.length(self) -> Int { @last - @first + 1 }
+
+// The spell touches time off or an end of the log, so it may have been longer.
+pub fn Spell.is_cut_short(self) -> Bool { not (@is_start_seen and @is_end_seen) }
+
+// There are spells, but none was seen to begin or end. How long the model makes them then rests on
+// how long the logger was off.
+pub fn are_untimed(spells: [Spell]) -> Bool {
+  not spells.is_empty() and not spells.any(spell => spell.is_start_seen or spell.is_end_seen)
+}
 
 // Returns this many of the longest spells, in the order that they began.
 pub fn longest(take spells: List<Spell>, count: Size) -> List<Spell> {
@@ -147,16 +156,21 @@ fn group(probes: [Probe], marks: [Bool]) -> List<Spell> {
   for at, probe in probes {
     if not marks[at] { continue }
 
-    follows_off = at == 0 or off_before(probes, at) > 0
-    precedes_off = at == probes.size - 1 or off_before(probes, at + 1) > 0
+    is_start_seen = at > 0 and off_before(probes, at) == 0
+    is_end_seen = at < probes.size - 1 and off_before(probes, at + 1) == 0
     lost = Int(probe.is_lost)
     if edit spells.last() is some(spell) and spell.last == probe.number - 1 {
       spell.last = probe.number
       spell.lost += lost
-      if precedes_off { spell.is_cut_short = true }
+      spell.is_end_seen = is_end_seen
     } else {
-      is_cut_short = follows_off or precedes_off
-      spells.push(Spell { first: probe.number, last: probe.number, lost, is_cut_short })
+      spells.push(Spell {
+        first: probe.number,
+        last: probe.number,
+        lost,
+        is_start_seen,
+        is_end_seen,
+      })
     }
   }
 

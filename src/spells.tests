@@ -60,8 +60,9 @@ test "a spell is a whole stretch of marked probes, with its own losses" (
     end = first + stretch.size
     if end > first {
       lost = outcomes[first..end].count(outcome => outcome == :lost)
-      is_cut_short = [first - 1, end].any(beside => outcomes.get(beside) is none | some(:off))
-      expected.push(Spell { first, last: end - 1, lost, is_cut_short })
+      is_start_seen = outcomes.get(first - 1) is some(:answered | :lost)
+      is_end_seen = outcomes.get(end) is some(:answered | :lost)
+      expected.push(Spell { first, last: end - 1, lost, is_start_seen, is_end_seen })
     }
 
     first = end + 1
@@ -84,11 +85,13 @@ test "time off splits a spell, and cuts both parts short" {
     :lost,
     :answered,
   ])
-  expect group(log, [true, false, true, true, true, true, false, true, false]) == [
-    Spell { first: 0, last: 0, lost: 1, is_cut_short: true },
-    Spell { first: 2, last: 4, lost: 2, is_cut_short: true },
-    Spell { first: 6, last: 6, lost: 1, is_cut_short: true },
-    Spell { first: 8, last: 8, lost: 1, is_cut_short: false },
+  spells = group(log, [true, false, true, true, true, true, false, true, false])
+  expect spells.map(spell => spell.is_cut_short()) == [true, true, true, false]
+  expect spells == [
+    Spell { first: 0, last: 0, lost: 1, is_start_seen: false, is_end_seen: true },
+    Spell { first: 2, last: 4, lost: 2, is_start_seen: true, is_end_seen: false },
+    Spell { first: 6, last: 6, lost: 1, is_start_seen: false, is_end_seen: true },
+    Spell { first: 8, last: 8, lost: 1, is_start_seen: true, is_end_seen: true },
   ]
 }
 
