@@ -96,7 +96,8 @@ These are proved for every run that finishes. It isn't proved that a run never c
 | Proved | Where the proof stops, and tests take over |
 |-|-|
 | Apart from its comment, a line is accepted only if it's blank, or is a number and `ok` or `lost`, and it's read as just that. A refused line means no report, and an exit code that isn't 0. The analysis is given every probe that's parsed, and no other. | Splitting the input into lines, keeping each line just once, noticing a lone CR in a comment, and that a good log does get its report. |
-| Each probe is kept exactly once, however the lines are shuffled or repeated. It's lost just if no line says that it was answered. The counts of probes, losses, repeats, late replies and time off are those of the parsed lines. | Printing the counts, and turning them into times and percentages. |
+| Once its lines are parsed, a log is refused as restarted just if the rule above says so, and the line that's found is the earliest that breaks it. There's then no report, and the exit code isn't 0. | The message and its line number, passing on `--max-late`, and that accepted logs can be joined. |
+| In a log that's accepted, each probe is kept exactly once, however the lines are shuffled or repeated. It's lost just if no line says that it was answered. The counts of probes, losses, repeats, late replies and time off are those of the parsed lines. | Printing the counts, and turning them into times and percentages. |
 | The models are fitted to those probes' results in the order of their numbers, with each missing number as time off in its own place. | Working out a likelihood from that, and that time off adds nothing to it or to a model's loss. |
 | A model with hidden states is chosen only if its BIC is lower than that of independent loss at the log's own loss rate. No model that was fitted has a lower BIC, and a tie goes to the one that's listed first. Each BIC uses the likelihood that's worked out for that very model. | The fits, working out a likelihood, and that two states are listed before three. |
 | A probe is in a labeled spell just if its chance of being bad, worked out from the chosen model, is over a half. Spells never include time off, overlap or touch. | That chance, which states are bad, and a spell's losses and "may be longer". |

@@ -55,6 +55,16 @@ fn read_log(file: cli.FileOrDash?, max_late: Int) -> List<Probe> {
     }
   }
 
+  // The log is refused as restarted just if one of those lines, in their own order, is too late.
+  claim before restarts.find(checked, limit) {
+    limit == max_late and checked == probes.parse_line.calls.filter_map(call => try call.result)
+  }
+
+  claim (fails Restart) == (restarts.find returned some(_))
+  claim if succeeds {
+    every at in 0..result.size { not restarts.is_too_late(result, at, max_late) }
+  }
+
   var lines = List<Probe>(), line_numbers = List<Int>(), line_number = 0
   io.reader_or_stdin(file?.path()).each_line(line => {
     line_number += 1
@@ -77,6 +87,10 @@ fn main() -> u8 {
   claim before report.write(_, _, _) { probes.parse_line never failed }
   claim before io.write_stdout(_) { probes.parse_line never failed }
   claim if probes.parse_line failed _ { result != 0 }
+
+  // Nor is there one if the numbering may have restarted.
+  claim before io.write_stdout(_) { restarts.find returned none }
+  claim if restarts.find returned some(_) { result != 0 }
 
   // The whole log is analyzed.
   claim before findings.of(analyzed, _) {
