@@ -101,6 +101,7 @@ These are proved for every run that finishes. It isn't proved that a run never c
 | The models are fitted to those probes' results in the order of their numbers, with each missing number as time off in its own place. | Working out a likelihood from that, and that time off adds nothing to it or to a model's loss. |
 | A model with hidden states is chosen only if its BIC is lower than that of independent loss at the log's own loss rate. No model that was fitted has a lower BIC, and a tie goes to the one that's listed first. Each BIC uses the likelihood that's worked out for that very model. | The fits, working out a likelihood, and that two states are listed before three. |
 | A probe is in a labeled spell just if its chance of being bad, worked out from the chosen model, is over a half. Spells never include time off, overlap or touch. | That chance, which states are bad, and a spell's losses and "may be longer". |
+| A spell was seen to begin or end just if the log has a line for the probe beside it. The typical length, how often and the mean stays are unknown just if there are labeled spells and none was seen to do either. | Laying out those tables, and the figures that they give otherwise. |
 | When the longest spells are picked, none that's left out is longer than one that's kept. | Putting those ten in the report. |
 | The "Estimate" row is worked out from the chosen model. In place of a rate, it says "all the time" if every probe was lost, and `unknown` if no spell was seen to begin or end and one lost all of its probes. | The arithmetic of its chance and its rate, rounding them, laying out the table, and passing on the options. |
 
@@ -110,6 +111,8 @@ How the rest is tested:
   the row "Seen in this log".
 - The fit recovers simulated links. It climbs from several starting points, and may still miss the
   best model. Its long-run loss is compared with the log's, on logs whose losses touch time off.
+- Drawn logs are run through the command, and its refusals are compared with a plain version of the
+  rule on restarts. Stretching the time off changes no time that's given for unseen outages.
 - A whole report, with the typical length and rate of bad spells, is compared with figures that were
   worked out separately. Other tests run the command itself, on up to a month of probes.
 

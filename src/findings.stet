@@ -78,6 +78,9 @@ pub fn of(lines: [Probe], lesson: Lesson) -> Findings {
     any line in lines { line.number == number }
   }
 
+  // A spell was seen to begin or end just if the log has a line for the probe beside it.
+  claim every spell in result.spells { spells.has_true_ends(spell, lines) }
+
   merged = probes.merge(lines)
   proof probes.merge_counts_each_once(merged, lines)
   counts = Counts {

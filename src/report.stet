@@ -12,6 +12,10 @@ const spells_in_short_list = 10
 const enough_lessons = 10
 
 pub fn write(found: Findings, interval: Duration, lists_all_spells: Bool) -> Text {
+  // Every labeled spell has a say in what's unknown, and not just those that are listed.
+  claim before states_section(_, labeled, _) { labeled == found.spells }
+  claim before spells_section(_, labeled, _) { labeled == found.spells }
+
   var sections: List<Text> = [log_section(found.counts, interval), models_section(found)]
   link = found.link()
   if link.states.size == 1 {
@@ -65,6 +69,17 @@ fn name_of(link: Model) -> Text {
 }
 
 fn states_section(link: Model, labeled: [Spell], interval: Duration) -> Text {
+  claim before indented_table(cells, _) {
+    cells.size == link.states.size + 1 and every at in 0..link.states.size {
+      cells[at + 1][3]
+        == if spells.are_untimed(labeled) {
+          "unknown"
+        } else {
+          time_of(link.mean_stay(at), interval)
+        }
+    }
+  }
+
   shares = link.shares()
   var rows: List<List<Text>> = [["State", "Loss", "Share of time", "Mean stay"]]
   for at, state in link.states {
@@ -86,6 +101,15 @@ fn states_section(link: Model, labeled: [Spell], interval: Duration) -> Text {
 }
 
 fn spells_section(link: Model, labeled: [Spell], interval: Duration) -> Text {
+  claim before indented_table(cells, _) {
+    if spells.are_untimed(labeled) {
+      cells[0][1].starts_with("unknown") and cells[1][1] == "unknown"
+    } else {
+      cells[0][1].ends_with(" on average")
+        and cells[1][1] == wording.rate(spells.pattern_of(link).starts_per_probe, interval)
+    }
+  }
+
   pattern = spells.pattern_of(link)
   var length = "unknown, since no spell was seen to begin or end", rate = "unknown"
   if not spells.are_untimed(labeled) {
@@ -131,11 +155,12 @@ fn lesson_section(found: Findings, interval: Duration) -> Text {
       and cells[1][2] == wording.chance(found.lesson.chance_uninterrupted(chosen))
       and if found.counts.lost == found.counts.probes {
         cells[1][1] == "all the time"
-      } else if has_untimed_outage(found.spells) {
-        cells[1][1] == "unknown"
-      } else {
-        cells[1][1] == wording.rate(found.lesson.interruptions_per_probe(chosen), interval)
-      }
+      } else if spells.are_untimed(found.spells)
+          and found.spells.any(spell => spell.lost == spell.last - spell.first + 1) {
+            cells[1][1] == "unknown"
+          } else {
+            cells[1][1] == wording.rate(found.lesson.interruptions_per_probe(chosen), interval)
+          }
   }
 
   (lesson, record, counts) = (found.lesson, found.record, found.counts)

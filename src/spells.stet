@@ -47,6 +47,10 @@ pub fn Spell.is_cut_short(self) -> Bool { not (@is_start_seen and @is_end_seen) 
 // There are spells, but none was seen to begin or end. How long the model makes them then rests on
 // how long the logger was off.
 pub fn are_untimed(spells: [Spell]) -> Bool {
+  claim result
+    == (spells.size > 0
+      and every spell in spells { not spell.is_start_seen and not spell.is_end_seen })
+
   not spells.is_empty() and not spells.any(spell => spell.is_start_seen or spell.is_end_seen)
 }
 
@@ -76,6 +80,11 @@ pub spec fn are_apart(spells: [Spell]) -> Bool {
   }
 }
 
+pub spec fn has_true_ends(spell: Spell, lines: [Probe]) -> Bool {
+  spell.is_start_seen == lines.any(line => line.number == spell.first - 1)
+    and spell.is_end_seen == lines.any(line => line.number == spell.last + 1)
+}
+
 // A probe is labeled bad if the link was more likely than not in a bad state.
 pub fn label(link: Model, probes: [Probe]) -> List<Spell> {
   proved require is_rising(probes)
@@ -88,6 +97,7 @@ pub fn label(link: Model, probes: [Probe]) -> List<Spell> {
   }
 
   claim are_apart(result)
+  claim every spell in result { has_true_ends(spell, probes) }
 
   marks = bad_chances(link, probes).map(chance => chance > 0.5)
   spells = group(probes, marks)
@@ -151,13 +161,18 @@ fn group(probes: [Probe], marks: [Bool]) -> List<Spell> {
   }
 
   claim are_apart(result)
+  claim every spell in result { has_true_ends(spell, probes) }
 
   var spells = List<Spell>()
   for at, probe in probes {
+    invariant every spell in spells { has_true_ends(spell, probes) }
+
     if not marks[at] { continue }
 
     is_start_seen = at > 0 and off_before(probes, at) == 0
     is_end_seen = at < probes.size - 1 and off_before(probes, at + 1) == 0
+    prove is_start_seen == probes.any(other => other.number == probe.number - 1)
+    prove is_end_seen == probes.any(other => other.number == probe.number + 1)
     lost = Int(probe.is_lost)
     if edit spells.last() is some(spell) and spell.last == probe.number - 1 {
       spell.last = probe.number
