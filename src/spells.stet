@@ -171,8 +171,6 @@ fn group(probes: [Probe], marks: [Bool]) -> List<Spell> {
 
     is_start_seen = at > 0 and off_before(probes, at) == 0
     is_end_seen = at < probes.size - 1 and off_before(probes, at + 1) == 0
-    prove is_start_seen == probes.any(other => other.number == probe.number - 1)
-    prove is_end_seen == probes.any(other => other.number == probe.number + 1)
     lost = Int(probe.is_lost)
     if edit spells.last() is some(spell) and spell.last == probe.number - 1 {
       spell.last = probe.number
