@@ -1,9 +1,10 @@
 # Notes
 
 ## Open questions
-- **Should a state's stay be unknown if only other states' spells were seen to begin or end?** One
-  such spell is enough for every figure to be given. So a bursty day, two years off and a dead day
-  give the dead state a mean stay of 222 days, which rests on the time off.
+- **Should a lesson start at probe 0, if that's due partway through an hour?** It has the hour's
+  lowest probe number, but `--by-hour` only starts a lesson there if it's due less than one
+  `--interval` into the hour. Otherwise a log that began at 09:59 would give `09:00` a lesson if it
+  was numbered from 0, and none if it was numbered from 1.
 
 ## Rules that must always hold
 1. In a log that's accepted, every probe counts exactly once, even when its replies arrive twice or
@@ -19,6 +20,13 @@
 7. If there are labeled spells, listed or not, and none was seen to begin or end, their typical
    length, how often they come and every mean stay are unknown. If one of them also lost all of its
    probes, so is the estimate's rate of interruptions. No other figure is ever unknown.
+8. Every logged probe is kept or left out, just once, by its time alone. "Log" describes the whole
+   log, and every section after "Chosen hours" is what the kept probes' lines alone would give. So
+   in a log that's accepted, a left-out probe's result changes nothing after "Log".
+9. The hourly probes, losses, spells and interruptions add up to the report's own totals for the
+   kept probes.
+10. The clock's options cost nothing unless they're given. With them, a month's log takes a few
+    seconds at most.
 
 ## Other rules
 - A number with no line is time off.
@@ -43,3 +51,10 @@
 - Loss at regular intervals gets no model of its own. It can beat independent loss too, and its
   spells are then one probe long.
 - An `--interval` well under a millisecond may be slow.
+- A state's mean stay is given even if only other states' spells were seen to begin or end.
+- Bad lines and restarts are refused in hours that are left out too. They're named before a clock
+  that puts a logged probe outside the years 1970 to 9999, and that's named before chosen hours
+  that have no probes.
+- In options, days are in lower case, and each part of a time has two digits. `mon-mon` is just
+  Monday, and `22:00-00:00` is the same as `22:00-24:00`.
+- If an option is given twice, the last one counts, even for `--hours` and `--days`.
