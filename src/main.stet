@@ -3,6 +3,7 @@
 // Reads a log of probe results, and prints a report. Only this module uses files and streams.
 import cli
 import io
+import ./clock { Anchor, LogClock }
 import ./findings
 import ./lesson { Lesson, probes_in }
 import ./probes { Probe }
@@ -19,6 +20,7 @@ data Options {
   dropout: Period = 3s,    // how long every probe has to be lost, to interrupt a lesson
   max_late: Period = 10m,  // how late a reply can be, before it's taken for restarted numbering
   all_spells: Bool,        // list every likely bad spell, and not just the ten longest
+  clock: Anchor?,          // the local time at which a probe was due, as in 17=2027-02-01T09:00
 } where dropout <= lesson, "--dropout is longer than --lesson"
 
 Options is cli.Cli {
@@ -27,6 +29,7 @@ Options is cli.Cli {
   lesson as "--lesson TIME"
   dropout as "--dropout TIME"
   max_late as "--max-late TIME"
+  clock as "--clock PROBE=TIME"
 }
 
 type BadLine { line_number: Int, problem: probes.Problem }
@@ -84,7 +87,7 @@ fn read_log(file: cli.FileOrDash?, max_late: Int) -> List<Probe> {
 
 fn main() -> u8 {
   // There's no report if any line was refused.
-  claim before report.write(_, _, _) { probes.parse_line never failed }
+  claim before report.write(_, _, _, _) { probes.parse_line never failed }
   claim before io.write_stdout(_) { probes.parse_line never failed }
   claim if probes.parse_line failed _ { result != 0 }
 
@@ -108,12 +111,19 @@ fn main() -> u8 {
 
   if lines.is_empty() { return io.report(1, "lossburst: the log has no probes") }
 
+  clock = options.clock.map(anchor => LogClock { anchor, interval: options.interval })
+  if clock is some(times)
+      and lines.first_where(line => not times.covers(line.number)) is some(stray) {
+    problem: LogLine = "--clock puts probe {stray.number} outside the years 1970 to 9999"
+    return cli.report(cli.invalid("lossburst", problem))
+  }
+
   lesson = Lesson {
     length: probes_in(options.lesson, options.interval),
     dropout: probes_in(options.dropout, options.interval),
   }
 
-  text = report.write(findings.of(lines, lesson), options.interval, options.all_spells)
+  text = report.write(findings.of(lines, lesson), options.interval, options.all_spells, clock)
   io.write_stdout(text) catch e {
     return io.report(3, "lossburst: the report is incomplete: {e}")
   }

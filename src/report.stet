@@ -1,22 +1,28 @@
 // Puts the findings into words.
 import unicode { Align }
 import ./choice
+import ./clock { LogClock }
 import ./findings { Counts, Findings }
 import ./model { Model }
 import ./spells { Spell }
-import ./wording { percent, time_of }
+import ./wording { date_and_time, percent, time_of }
 
 const spells_in_short_list = 10
 
 // The report warns about a log that has less time in it than this many lessons.
 const enough_lessons = 10
 
-pub fn write(found: Findings, interval: Duration, lists_all_spells: Bool) -> Text {
+pub fn write(
+  found: Findings,
+  interval: Duration,
+  lists_all_spells: Bool,
+  clock: LogClock? = none,
+) -> Text {
   // Every labeled spell has a say in what's unknown, and not just those that are listed.
   claim before states_section(_, labeled, _) { labeled == found.spells }
   claim before spells_section(_, labeled, _) { labeled == found.spells }
 
-  var sections: List<Text> = [log_section(found.counts, interval), models_section(found)]
+  var sections: List<Text> = [log_section(found.counts, interval, clock), models_section(found)]
   link = found.link()
   if link.states.size == 1 {
     sections.push("Bad spells\n  None, since no bursty model beats independent loss.\n")
@@ -26,16 +32,16 @@ pub fn write(found: Findings, interval: Duration, lists_all_spells: Bool) -> Tex
   }
 
   if not found.spells.is_empty() {
-    sections.push(spell_list(found.spells, interval, lists_all_spells))
+    sections.push(spell_list(found.spells, interval, lists_all_spells, clock))
   }
 
   sections.push(lesson_section(found, interval))
   sections.join("\n")
 }
 
-fn log_section(counts: Counts, interval: Duration) -> Text {
+fn log_section(counts: Counts, interval: Duration, clock: LogClock?) -> Text {
   logged = time_of(F64(counts.probes), interval)
-  "Log\n" + indented_table([
+  var rows: List<List<Text>> = [
     [
       "Probes",
       "{counts.probes.with_commas()}, numbered {counts.first} to {counts.last} ({logged})",
@@ -44,7 +50,14 @@ fn log_section(counts: Counts, interval: Duration) -> Text {
     ["Repeats", counts.repeats.with_commas()],
     ["Late replies", counts.late_replies.with_commas()],
     ["Logger off", if counts.off() == 0 { "never" } else { time_of(F64(counts.off()), interval) }],
-  ])
+  ]
+
+  if clock is some(times) {
+    (first, last) = (times.due(counts.first), times.due(counts.last))
+    rows.push(["Clock", "{date_and_time(first)} to {date_and_time(last)}"])
+  }
+
+  "Log\n" + indented_table(rows)
 }
 
 fn models_section(found: Findings) -> Text {
@@ -124,7 +137,12 @@ fn spells_section(link: Model, labeled: [Spell], interval: Duration) -> Text {
   ])
 }
 
-fn spell_list(labeled: [Spell], interval: Duration, lists_all: Bool) -> Text {
+fn spell_list(
+  labeled: [Spell],
+  interval: Duration,
+  lists_all: Bool,
+  clock: LogClock? = none,
+) -> Text {
   var title = "Likely bad spells", listed = copy labeled
   if not lists_all and labeled.size > spells_in_short_list {
     title = "The {spells_in_short_list} longest likely bad spells (--all-spells lists the rest)"
@@ -132,6 +150,12 @@ fn spell_list(labeled: [Spell], interval: Duration, lists_all: Bool) -> Text {
   }
 
   var rows: List<List<Text>> = [["First", "Last", "Length", "Lost"]]
+  var alignments: List<Align> = [:right, :right, :right, :right]
+  if clock is not none {
+    rows[0].insert(0, "Began")
+    alignments.insert(0, :left)
+  }
+
   for spell in listed {
     var row: List<Text> = [
       "{spell.first}",
@@ -140,11 +164,12 @@ fn spell_list(labeled: [Spell], interval: Duration, lists_all: Bool) -> Text {
       "{spell.lost} of {spell.length()}",
     ]
 
+    if clock is some(times) { row.insert(0, date_and_time(times.due(spell.first))) }
     if spell.is_cut_short() { row.push("may be longer") }
     rows.push(row)
   }
 
-  "{title}\n" + indented_table(rows, [:right, :right, :right, :right])
+  "{title}\n" + indented_table(rows, alignments)
 }
 
 fn lesson_section(found: Findings, interval: Duration) -> Text {

@@ -1,5 +1,6 @@
 // Logs and models that several modules' tests share.
 import random
+import ./clock { Anchor, LogClock }
 import ./model { Model, State }
 import ./probes { Probe }
 import ./runs { Outcome }
@@ -12,6 +13,11 @@ pub fn probes_of(outcomes: [Outcome]) -> List<Probe> {
   }
 
   log
+}
+
+// `anchor` is written as it is after --clock.
+pub fn clock_at(anchor: Str, interval: Duration) -> LogClock {
+  LogClock { anchor: Anchor.read(anchor) else panic("the test's clock is valid"), interval }
 }
 
 // A model of one to three states, all of whose chances are drawn at random.

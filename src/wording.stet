@@ -1,4 +1,5 @@
 // Writes numbers as the report shows them.
+import time
 
 // A share that's merely tiny, or nearly whole, is never rounded to 0% or 100%.
 pub fn percent(share: F64) -> Text {
@@ -82,4 +83,20 @@ test rate {
   3.2e-8, 1s => "once every 361.7 days"
   0.001, 60s => "once every 16.7 h"
   0.002, 1s  => "once every 8.3 min"
+}
+
+const day_names: [Str; 7] = ["Mon", "Tue", "Wed", "Thu", "Fri", "Sat", "Sun"]
+
+// Any fraction of a second is dropped.
+pub fn date_and_time(moment: Moment) -> Text {
+  date = time.date(moment)
+  time.TimeOfDay { hour, minute, second, .. } = time.time_of_day(moment)
+  day = day_names[date.weekday() - 1]
+  "{day} {date} {hour.zero_pad(2)}:{minute.zero_pad(2)}:{second.zero_pad(2)}"
+}
+
+test date_and_time {
+  Moment.epoch()                      => "Thu 1970-01-01 00:00:00"
+  Moment.from_seconds(1_801_386_123)  => "Sun 2027-01-31 09:02:03"
+  Moment.from_ms(253_402_300_799_999) => "Fri 9999-12-31 23:59:59"
 }
