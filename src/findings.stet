@@ -82,8 +82,27 @@ pub fn of(lines: [Probe], lesson: Lesson) -> Findings {
   claim every spell in result.spells { spells.has_true_ends(spell, lines) }
 
   merged = probes.merge(lines)
+  counts = count_merged(lines, merged)
+  log = runs.of(merged)
+  fits = fit.each_size(likelihood.plan(log), counts.loss())
+  chosen = choice.best(fits, counts.probes)
+  labeled = spells.label(fits[chosen].link, merged)
+  Findings { counts, fits, chosen, spells: labeled, lesson, record: lesson.record_in(log) }
+}
+
+// The counts alone, for a log that isn't analyzed as a whole.
+pub fn count(lines: [Probe]) -> Counts {
+  require not lines.is_empty()
+
+  count_merged(lines, probes.merge(lines))
+}
+
+fn count_merged(lines: [Probe], merged: [Probe]) -> Counts {
+  require not lines.is_empty()
+  proved require probes.is_merge_of(merged, lines)
+
   proof probes.merge_counts_each_once(merged, lines)
-  counts = Counts {
+  Counts {
     first: merged[0].number,
     last: merged[merged.size - 1].number,
     probes: merged.size,
@@ -91,12 +110,6 @@ pub fn of(lines: [Probe], lesson: Lesson) -> Findings {
     repeats: lines.size - merged.size,
     late_replies: probes.count_late_replies(lines, merged),
   }
-
-  log = runs.of(merged)
-  fits = fit.each_size(likelihood.plan(log), counts.loss())
-  chosen = choice.best(fits, counts.probes)
-  labeled = spells.label(fits[chosen].link, merged)
-  Findings { counts, fits, chosen, spells: labeled, lesson, record: lesson.record_in(log) }
 }
 
 pub fn Counts.loss(self) -> F64 { F64(@lost) / F64(@probes) }

@@ -4,11 +4,12 @@
 import cli
 import io
 import ./clock { Anchor, LogClock }
-import ./findings
+import ./findings { Counts }
 import ./lesson { Lesson, probes_in }
 import ./probes { Probe }
 import ./report
 import ./restarts
+import ./schedule { Days, Hours, Schedule, all_days, all_hours }
 
 type Period = Duration where it > 0s, "must be more than zero"
 
@@ -21,7 +22,12 @@ data Options {
   max_late: Period = 10m,  // how late a reply can be, before it's taken for restarted numbering
   all_spells: Bool,        // list every likely bad spell, and not just the ten longest
   clock: Anchor?,          // the local time at which a probe was due, as in 17=2027-02-01T09:00
-} where dropout <= lesson, "--dropout is longer than --lesson"
+  hours: Hours?,           // keep only these hours, as in 09:00-12:00,13:00-15:00
+  days: Days?,             // keep only these days, as in mon-wed,fri
+}
+  where dropout <= lesson, "--dropout is longer than --lesson",
+    hours is none or clock is not none, "--hours needs --clock",
+    days is none or clock is not none, "--days needs --clock"
 
 Options is cli.Cli {
   file as "FILE"
@@ -30,6 +36,14 @@ Options is cli.Cli {
   dropout as "--dropout TIME"
   max_late as "--max-late TIME"
   clock as "--clock PROBE=TIME"
+  hours as "--hours RANGES"
+  days as "--days RANGES"
+}
+
+// Returns none if neither hours nor days were chosen.
+fn Options.schedule(self) -> Schedule? {
+  if @hours is none and @days is none { return none }
+  Schedule { hours: @hours else all_hours, days: @days else all_days }
 }
 
 type BadLine { line_number: Int, problem: probes.Problem }
@@ -87,7 +101,7 @@ fn read_log(file: cli.FileOrDash?, max_late: Int) -> List<Probe> {
 
 fn main() -> u8 {
   // There's no report if any line was refused.
-  claim before report.write(_, _, _, _) { probes.parse_line never failed }
+  claim before report.write(_, _, _, _, _) { probes.parse_line never failed }
   claim before io.write_stdout(_) { probes.parse_line never failed }
   claim if probes.parse_line failed _ { result != 0 }
 
@@ -95,13 +109,21 @@ fn main() -> u8 {
   claim before io.write_stdout(_) { restarts.find returned none }
   claim if restarts.find returned some(_) { result != 0 }
 
-  // The whole log is analyzed.
+  // The whole log is analyzed, or just its chosen hours if the options choose some.
   claim before findings.of(analyzed, _) {
-    any read_log(_, _) returned log { analyzed == log }
+    any cli.read<Options>(_) returned given {
+      any read_log(_, _) returned log {
+        if given.clock is some(anchor) and given.schedule() is some(chosen) {
+          analyzed == chosen.keep(log, LogClock { anchor, interval: given.interval })
+        } else {
+          analyzed == log
+        }
+      }
+    }
   }
 
   options = cli.read<Options>("lossburst") catch e { return cli.report(e) }
-  lines = read_log(options.file, probes_in(options.max_late, options.interval)) catch e {
+  var lines = read_log(options.file, probes_in(options.max_late, options.interval)) catch e {
     return match e {
       BadLine(bad) => io.report(1, "lossburst: line {bad.line_number}: {bad.problem.message}")
       Restart(restart) => io.report(1, "lossburst: {restart}")
@@ -118,12 +140,22 @@ fn main() -> u8 {
     return cli.report(cli.invalid("lossburst", problem))
   }
 
+  var whole_log: Counts? = none
+  if clock is some(times) and options.schedule() is some(chosen) {
+    whole_log = findings.count(lines)
+    lines = chosen.keep(lines, times)
+    if lines.is_empty() {
+      return io.report(1, "lossburst: the chosen hours have no probes")
+    }
+  }
+
   lesson = Lesson {
     length: probes_in(options.lesson, options.interval),
     dropout: probes_in(options.dropout, options.interval),
   }
 
-  text = report.write(findings.of(lines, lesson), options.interval, options.all_spells, clock)
+  text =
+    report.write(findings.of(lines, lesson), options.interval, options.all_spells, clock, whole_log)
   io.write_stdout(text) catch e {
     return io.report(3, "lossburst: the report is incomplete: {e}")
   }

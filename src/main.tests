@@ -464,3 +464,135 @@ test "a clock that's impossible, or puts a probe outside the calendar, is refuse
     }
   })
 }
+
+// A Friday, an hour of Saturday and a Monday morning, with a repeat, a late reply and a gap.
+fn school_log() -> Text {
+  session(0, 47, n => 3 <= n <= 8 or 22 <= n <= 29 or 41 <= n <= 44)
+      .replace("\n1 ok\n", "\n1 ok\n1 ok\n")
+      .replace("14 ok\n", "14 lost\n14 ok\n")
+    + session(150, 155, _ => true)
+    + session(438, 455, n => 443 <= n <= 446).replace("452 ok\n", "")
+}
+
+const school_options = "--interval 10m --lesson 40m --dropout 20m --clock 0=2027-02-05T08:00"
+const school_hours = "--hours 09:00-12:00,13:00-15:00 --days mon-fri"
+
+const school_report = """
+  Log
+    Probes        71, numbered 0 to 455 (11.8 h)
+    Lost          28 (39.44%)
+    Repeats       2
+    Late replies  1
+    Logger off    2.7 days
+    Clock         Fri 2027-02-05 08:00:00 to Mon 2027-02-08 11:50:00
+
+  Chosen hours
+    Probes    47 (7.8 h)
+    Lost      10 (21.28%)
+    Left out  24
+
+  Models (the lowest BIC wins)
+    Model             Parameters  Log-likelihood   BIC
+    independent loss           1           -24.3  52.5
+    2 hidden states            4           -17.0  49.4  chosen
+    3 hidden states            9           -15.8  66.3
+
+  Hidden states
+    State     Loss  Share of time  Mean stay
+    good    <0.01%         78.72%        2 h
+    bad    >99.99%         21.28%   32.7 min
+
+  Bad spells
+    Typical length  32.7 min on average
+    How often       once every 2.6 h
+    Labeled         4 in this log
+
+  Likely bad spells
+    Began                    First  Last  Length    Lost
+    Fri 2027-02-05 09:00:00      6     8  30 min  3 of 3  may be longer
+    Fri 2027-02-05 11:40:00     22    23  20 min  2 of 2  may be longer
+    Fri 2027-02-05 14:50:00     41    41  10 min  1 of 1  may be longer
+    Mon 2027-02-08 09:50:00    443   446  40 min  4 of 4
+
+  Lessons of 40 min, interrupted by 2 lost probes in a row (20 min)
+                              Interrupted       Uninterrupted lessons
+    Estimate                  once every 3.7 h  76.20%
+    If loss were independent  once every 4.7 h  88.35%
+    Seen in this log          3 times in 7.8 h  8 of 10
+
+  """
+
+test "chosen hours get their own counts, and cut the spells at their ends" with scenarios {
+  with_tool(() => {
+    expect run_command("{school_options} {school_hours}", input: school_log())
+      == CommandResult { exit_code: 0, stdout: school_report }
+  })
+}
+
+test "hours alone are kept on every day, and days alone at every hour" with scenarios {
+  with_tool(() => {
+    for (chosen, left_out) in [
+      ("--hours 09:00-10:00", 53),
+      ("--days sat", 65),
+      ("--days mon-sun", 0),
+    ] {
+      expect run_command("{school_options} {chosen}", input: school_log()).stdout
+        .contains("  Left out  {left_out}\n")
+    }
+  })
+}
+
+test "the report on chosen hours is that of their lines alone, whatever the others say" (
+  is_outage: [Bool; 16],
+) with scenarios {
+  // The probes run from 08:00 to 15:50 on a Friday.
+  kept = session(6, 23, n => is_outage[n / 3]) + session(30, 41, n => is_outage[n / 3])
+  logs = [false, true].map(is_flipped => {
+    kept
+      + [(0, 5), (24, 29), (42, 47)]
+        .map(((first, last)) => session(first, last, n => is_outage[n / 3] != is_flipped))
+        .join("")
+  })
+
+  with_tool(() => {
+    reports = logs.map(log => run_command("{school_options} {school_hours}", input: log).stdout)
+    (log_section, after_log) = reports[0].cut_text("Chosen hours\n")
+    expect after_log is not none and after_log == reports[1].cut_text("Chosen hours\n").1
+    expect log_section == run_command(school_options, input: logs[0]).stdout.cut_text("Models").0
+    expect reports[0].cut_text("Models").1
+      == run_command(school_options, input: kept).stdout.cut_text("Models").1
+  })
+}
+
+test "a log is refused for what's wrong in the hours left out, or if nothing is kept"
+    with scenarios {
+  with_tool(() => {
+    for (anchor, log, exit_code, message) in [
+      ("1=2027-02-01T08:00", "1 lost\n700 ok\n1 ok\n3601 ok\n3602 ok\n", 1, "restarted"),
+      ("1=2027-02-01T08:00", "1 late\n3601 ok\n", 1, "line 1: "),
+      ("1=1970-01-01T00:00", "0 ok\n32401 ok\n", 2, "--clock puts probe 0 outside"),
+      ("1=1970-01-01T00:00", "0 ok\n", 2, "--clock puts probe 0 outside"),
+      ("1=1970-01-01T00:00", "0 ok\n1 late\n", 1, "line 2: "),
+      ("1=2027-02-01T15:00", "1 ok\n2 lost\n3 ok\n", 1, "the chosen hours have no probes"),
+    ] {
+      refusal = run_command("--clock {anchor} --hours 09:00-15:00", input: log)
+      expect refusal.exit_code == exit_code and refusal.stdout == ""
+      expect refusal.stderr.contains(message)
+    }
+  })
+}
+
+test "an option that's malformed, or lacks the clock that it needs, is named" with scenarios {
+  with_tool(() => {
+    for (options, message) in [
+      ("--days mon-fri", "--days needs --clock"),
+      ("--hours 09:00-15:00", "--hours needs --clock"),
+      ("--clock 1=2027-02-01T09:00 --hours 09:00-09:00", "--hours"),
+      ("--clock 1=2027-02-01T09:00 --days weekdays", "--days"),
+    ] {
+      refusal = run_command(options, input: "1 ok\n2 lost\n")
+      expect refusal.exit_code == 2 and refusal.stdout == ""
+      expect refusal.stderr.starts_with("lossburst: {message}")
+    }
+  })
+}

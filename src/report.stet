@@ -12,17 +12,24 @@ const spells_in_short_list = 10
 // The report warns about a log that has less time in it than this many lessons.
 const enough_lessons = 10
 
+// If `found` only covers some chosen hours, `whole_log` has the counts for all of the log.
 pub fn write(
   found: Findings,
   interval: Duration,
   lists_all_spells: Bool,
   clock: LogClock? = none,
+  whole_log: Counts? = none,
 ) -> Text {
   // Every labeled spell has a say in what's unknown, and not just those that are listed.
   claim before states_section(_, labeled, _) { labeled == found.spells }
   claim before spells_section(_, labeled, _) { labeled == found.spells }
 
-  var sections: List<Text> = [log_section(found.counts, interval, clock), models_section(found)]
+  var sections: List<Text> = [log_section(whole_log else found.counts, interval, clock)]
+  if whole_log is some(whole) {
+    sections.push(chosen_hours_section(found.counts, whole.probes, interval))
+  }
+
+  sections.push(models_section(found))
   link = found.link()
   if link.states.size == 1 {
     sections.push("Bad spells\n  None, since no bursty model beats independent loss.\n")
@@ -46,7 +53,7 @@ fn log_section(counts: Counts, interval: Duration, clock: LogClock?) -> Text {
       "Probes",
       "{counts.probes.with_commas()}, numbered {counts.first} to {counts.last} ({logged})",
     ],
-    ["Lost", "{counts.lost.with_commas()} ({percent(counts.loss())})"],
+    ["Lost", losses_in(counts)],
     ["Repeats", counts.repeats.with_commas()],
     ["Late replies", counts.late_replies.with_commas()],
     ["Logger off", if counts.off() == 0 { "never" } else { time_of(F64(counts.off()), interval) }],
@@ -59,6 +66,16 @@ fn log_section(counts: Counts, interval: Duration, clock: LogClock?) -> Text {
 
   "Log\n" + indented_table(rows)
 }
+
+fn chosen_hours_section(kept: Counts, logged_probes: Size, interval: Duration) -> Text {
+  "Chosen hours\n" + indented_table([
+    ["Probes", "{kept.probes.with_commas()} ({time_of(F64(kept.probes), interval)})"],
+    ["Lost", losses_in(kept)],
+    ["Left out", (logged_probes - kept.probes).with_commas()],
+  ])
+}
+
+fn losses_in(counts: Counts) -> Text { "{counts.lost.with_commas()} ({percent(counts.loss())})" }
 
 fn models_section(found: Findings) -> Text {
   var rows: List<List<Text>> = [["Model", "Parameters", "Log-likelihood", "BIC"]]
