@@ -6,6 +6,8 @@ import ./probes { Number }
 // The start of the year 10000, in microseconds from the start of 1970.
 const end_of_calendar = 253_402_300_800_000_000
 
+const micros_in_hour = 3_600_000_000
+
 // A probe, which needn't have been logged, and when it was due.
 pub data Anchor { number: Number, due: Moment }
 
@@ -40,3 +42,13 @@ pub fn LogClock.due(self, number: Number) -> Moment {
 
 // The probe is due in the years 1970 to 9999.
 pub fn LogClock.covers(self, number: Number) -> Bool { is_in_calendar(@due(number)) }
+
+// The hour of the day in which the probe was due.
+pub fn LogClock.hour(self, number: Number) -> time.Hour {
+  @due(number).micros().floor_div(micros_in_hour).floor_mod(24)
+}
+
+// One interval before this probe, its hour hadn't begun.
+pub fn LogClock.is_first_of_hour(self, number: Number) -> Bool {
+  @due(number).micros().floor_mod(micros_in_hour) < @interval.micros()
+}
