@@ -5,6 +5,7 @@ import cli
 import io
 import ./clock { Anchor, LogClock }
 import ./findings { Counts }
+import ./hourly { Hourly }
 import ./lesson { Lesson, probes_in }
 import ./probes { Probe }
 import ./report
@@ -24,10 +25,12 @@ data Options {
   clock: Anchor?,          // the local time at which a probe was due, as in 17=2027-02-01T09:00
   hours: Hours?,           // keep only these hours, as in 09:00-12:00,13:00-15:00
   days: Days?,             // keep only these days, as in mon-wed,fri
+  by_hour: Bool,           // show each hour of the day, with all dates together
 }
   where dropout <= lesson, "--dropout is longer than --lesson",
     hours is none or clock is not none, "--hours needs --clock",
-    days is none or clock is not none, "--days needs --clock"
+    days is none or clock is not none, "--days needs --clock",
+    not by_hour or clock is not none, "--by-hour needs --clock"
 
 Options is cli.Cli {
   file as "FILE"
@@ -101,7 +104,7 @@ fn read_log(file: cli.FileOrDash?, max_late: Int) -> List<Probe> {
 
 fn main() -> u8 {
   // There's no report if any line was refused.
-  claim before report.write(_, _, _, _, _) { probes.parse_line never failed }
+  claim before report.write(_, _, _, _, _, _) { probes.parse_line never failed }
   claim before io.write_stdout(_) { probes.parse_line never failed }
   claim if probes.parse_line failed _ { result != 0 }
 
@@ -154,8 +157,13 @@ fn main() -> u8 {
     dropout: probes_in(options.dropout, options.interval),
   }
 
-  text =
-    report.write(findings.of(lines, lesson), options.interval, options.all_spells, clock, whole_log)
+  found = findings.of(lines, lesson)
+  var by_hour: Hourly? = none
+  if clock is some(times) and options.by_hour {
+    by_hour = hourly.of(lines, found.spells, lesson, times)
+  }
+
+  text = report.write(found, options.interval, options.all_spells, clock, whole_log, by_hour)
   io.write_stdout(text) catch e {
     return io.report(3, "lossburst: the report is incomplete: {e}")
   }

@@ -587,6 +587,7 @@ test "an option that's malformed, or lacks the clock that it needs, is named" wi
     for (options, message) in [
       ("--days mon-fri", "--days needs --clock"),
       ("--hours 09:00-15:00", "--hours needs --clock"),
+      ("--by-hour", "--by-hour needs --clock"),
       ("--clock 1=2027-02-01T09:00 --hours 09:00-09:00", "--hours"),
       ("--clock 1=2027-02-01T09:00 --days weekdays", "--days"),
     ] {
@@ -594,5 +595,122 @@ test "an option that's malformed, or lacks the clock that it needs, is named" wi
       expect refusal.exit_code == 2 and refusal.stdout == ""
       expect refusal.stderr.starts_with("lossburst: {message}")
     }
+  })
+}
+
+test "the hourly table comes last, and has just the kept probes" with scenarios {
+  expected = """
+    By hour of the day
+      Hour   Probes  Lost    Loss  Spells  Interruptions  Uninterrupted lessons
+      09:00      12     4  33.33%       2              2                 1 of 2
+      10:00      12     3  25.00%       0              0                 1 of 2
+      11:00      11     2  18.18%       1              1                 1 of 1
+      13:00       6     0   0.00%       0              0                 1 of 1
+      14:00       6     1  16.67%       1              0                 1 of 1
+
+    """
+
+  with_tool(() => {
+    expect run_command("{school_options} {school_hours} --by-hour", input: school_log())
+      == CommandResult { exit_code: 0, stdout: "{school_report}\n{expected}" }
+  })
+}
+
+test "hours may overlap and run past midnight, and so may their lessons" with scenarios {
+  expected = """
+    Log
+      Probes        60, numbered 1 to 60 (2.5 days)
+      Lost          6 (10.00%)
+      Repeats       0
+      Late replies  0
+      Logger off    never
+      Clock         Sat 2027-02-06 20:00:00 to Tue 2027-02-09 07:00:00
+
+    Chosen hours
+      Probes    10 (10 h)
+      Lost      3 (30.00%)
+      Left out  50
+
+    Models (the lowest BIC wins)
+      Model             Parameters  Log-likelihood   BIC
+      independent loss           1            -6.1  14.5  chosen
+      2 hidden states            4            -6.1  21.4
+      3 hidden states            9            -6.1  32.9
+
+    Bad spells
+      None, since no bursty model beats independent loss.
+
+    Lessons of 2 h, interrupted by 1 lost probe (60 min)
+                        Interrupted       Uninterrupted lessons
+      Estimate          once every 4.8 h  49.00%
+      Seen in this log  3 times in 10 h   2 of 4
+      The log is shorter than 10 lessons, so the estimate is rough.
+
+    By hour of the day
+      Hour   Probes  Lost    Loss  Spells  Interruptions  Uninterrupted lessons
+      00:00       2     1  50.00%       0              1                 0 of 2
+      01:00       2     1  50.00%       0              1                 0 of 0
+      21:00       2     0   0.00%       0              0                 2 of 2
+      22:00       2     0   0.00%       0              0                 1 of 2
+      23:00       2     1  50.00%       0              1                 0 of 2
+
+    """
+
+  options = "--interval 60m --lesson 120m --dropout 60m --clock 1=2027-02-06T20:00 "
+    + "--hours 22:00-02:00,21:00-24:00 --days sun-mon --by-hour"
+  log = session(1, 60, n => [4, 6, 28, 30, 53, 55].has(n))
+  with_tool(() => {
+    expect run_command(options, input: log) == CommandResult { exit_code: 0, stdout: expected }
+  })
+}
+
+test "a spell and an interruption count in the hour of their first probe" with scenarios {
+  expected = """
+    Log
+      Probes        50, numbered 1 to 50 (35 s)
+      Lost          7 (14.00%)
+      Repeats       0
+      Late replies  0
+      Logger off    never
+      Clock         Thu 2026-12-31 23:59:44 to Fri 2027-01-01 00:00:19
+
+    Models (the lowest BIC wins)
+      Model             Parameters  Log-likelihood   BIC
+      independent loss           1           -20.2  44.4
+      2 hidden states            4            -7.8  31.2  chosen
+      3 hidden states            9            -7.3  49.8
+
+    Hidden states
+      State     Loss  Share of time  Mean stay
+      good    <0.01%         86.00%     32.4 s
+      bad    >99.99%         14.00%      5.3 s
+
+    Bad spells
+      Typical length  5.3 s on average
+      How often       once every 37.7 s
+      Labeled         1 in this log
+
+    Likely bad spells
+      Began                    First  Last  Length    Lost
+      Thu 2026-12-31 23:59:56     18    24   4.9 s  7 of 7
+
+    Lessons of 7 s, interrupted by 3 lost probes in a row (2.1 s)
+                                Interrupted         Uninterrupted lessons
+      Estimate                  once every 50.1 s   79.91%
+      If loss were independent  once every 4.9 min  98.08%
+      Seen in this log          1 time in 35 s      3 of 5
+      The log is shorter than 10 lessons, so the estimate is rough.
+
+    By hour of the day
+      Hour   Probes  Lost    Loss  Spells  Interruptions  Uninterrupted lessons
+      00:00      28     2   7.14%       0              0                 1 of 1
+      23:00      22     5  22.73%       1              1                 0 of 0
+
+    """
+
+  options = "--interval 700ms --lesson 7s --dropout 2100ms --clock 30=2027-01-01T00:00:05 --by-hour"
+  log = session(1, 50, n => 18 <= n <= 24)
+  with_tool(() => {
+    expect run_command(options, input: log) == CommandResult { exit_code: 0, stdout: expected }
   })
 }

@@ -3,6 +3,7 @@ import unicode { Align }
 import ./choice
 import ./clock { LogClock }
 import ./findings { Counts, Findings }
+import ./hourly { Hourly }
 import ./model { Model }
 import ./spells { Spell }
 import ./wording { date_and_time, percent, time_of }
@@ -19,6 +20,7 @@ pub fn write(
   lists_all_spells: Bool,
   clock: LogClock? = none,
   whole_log: Counts? = none,
+  by_hour: Hourly? = none,
 ) -> Text {
   // Every labeled spell has a say in what's unknown, and not just those that are listed.
   claim before states_section(_, labeled, _) { labeled == found.spells }
@@ -43,6 +45,7 @@ pub fn write(
   }
 
   sections.push(lesson_section(found, interval))
+  if by_hour is some(hours) { sections.push(hourly_section(hours)) }
   sections.join("\n")
 }
 
@@ -254,6 +257,28 @@ fn lesson_section(found: Findings, interval: Duration) -> Text {
 // An outage is one interruption, so if its length is unknown, so is the rate of interruptions.
 fn has_untimed_outage(labeled: [Spell]) -> Bool {
   spells.are_untimed(labeled) and labeled.any(spell => spell.lost == spell.length())
+}
+
+fn hourly_section(hours: Hourly) -> Text {
+  var rows: List<List<Text>> = [
+    ["Hour", "Probes", "Lost", "Loss", "Spells", "Interruptions", "Uninterrupted lessons"],
+  ]
+
+  for hour, probes in hours.probes {
+    if probes == 0 { continue }
+    rows.push([
+      "{hour.zero_pad(2)}:00",
+      probes.with_commas(),
+      hours.lost[hour].with_commas(),
+      percent(F64(hours.lost[hour]) / F64(probes)),
+      hours.spells[hour].with_commas(),
+      hours.interruptions[hour].with_commas(),
+      "{hours.uninterrupted_lessons[hour].with_commas()} of {hours.lessons[hour].with_commas()}",
+    ])
+  }
+
+  "By hour of the day\n"
+    + indented_table(rows, [:left, :right, :right, :right, :right, :right, :right])
 }
 
 fn indented_table(rows: [List<Text>], alignments: [Align] = []) -> Text {

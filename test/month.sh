@@ -18,6 +18,15 @@ awk '$2 == "ok" { print $1, "lost" } { print }' log | "$PROGRAM" --all-spells > 
 grep -Ev '^  (Repeats|Late replies)  ' report > expected
 grep -Ev '^  (Repeats|Late replies)  ' late_report | diff expected -
 
+# School hours give the same report as a log that's cut by hand. Probe 1 is due as a Monday begins.
+clock='--clock 1=2027-02-01T00:00 --by-hour'
+"$PROGRAM" $clock --hours 09:00-15:00 --days mon-fri log > school_report
+grep -q '^  Left out  2,116,800$' school_report
+test "$(grep -Ec '^  [0-9]{2}:00  79,200 .* of 22$' school_report)" = 6
+awk '{ hour = int(($1 - 1) / 3600) } hour % 168 < 120 && hour % 24 >= 9 && hour % 24 < 15' log |
+  "$PROGRAM" $clock | sed -n '/^Models/,$p' > expected
+sed -n '/^Models/,$p' school_report | diff expected -
+
 # Numbers that wrap at 65536 are refused, soon after they first do.
 code=0
 awk '{ print $1 % 65536, $2 }' log | "$PROGRAM" > wrapped_report 2> err || code=$?
