@@ -35,13 +35,24 @@ fn is_in_calendar(moment: Moment) -> Bool { 0 <= moment.micros() < end_of_calend
 
 pub data LogClock { anchor: Anchor, interval: Duration }
 
-// Times are clamped, but only far outside the calendar, so this is exact if `covers(number)`.
+// When the probe was due, in microseconds from the start of 1970.
+pub spec fn LogClock.exact_due(self, number: Int) -> Int {
+  @anchor.due.micros() + @interval.micros() * (number - @anchor.number)
+}
+
+// Times are clamped, but only far outside the calendar.
 pub fn LogClock.due(self, number: Number) -> Moment {
+  claim if 0 <= @exact_due(number) < end_of_calendar { result.micros() == @exact_due(number) }
+
   @anchor.due + @interval * (number - @anchor.number)
 }
 
 // The probe is due in the years 1970 to 9999.
-pub fn LogClock.covers(self, number: Number) -> Bool { is_in_calendar(@due(number)) }
+pub fn LogClock.covers(self, number: Number) -> Bool {
+  claim result == (0 <= @exact_due(number) < end_of_calendar)
+
+  is_in_calendar(@due(number))
+}
 
 // The hour of the day in which the probe was due.
 pub fn LogClock.hour(self, number: Number) -> time.Hour {

@@ -17,6 +17,21 @@ pub data Counts {
   late_replies: Int,
 }
 
+// Each probe counts once, and is lost just if no line has its reply. Time off is all the other
+// numbers from the log's lowest to its highest.
+pub spec fn are_counts_of(counts: Counts, lines: [Probe]) -> Bool {
+  numbers = numbers_in(lines)
+  counts.probes == numbers.size
+    and counts.repeats == lines.size - numbers.size
+    and counts.lost == numbers.count(number => not says_answered(lines, number))
+    and counts.late_replies
+      == numbers.count(number => says_lost(lines, number) and says_answered(lines, number))
+    and numbers.has(counts.first)
+    and numbers.has(counts.last)
+    and numbers.all(number => counts.first <= number <= counts.last)
+    and counts.off() == counts.last - counts.first + 1 - numbers.size
+}
+
 // `chosen` is a position in `fits`, where the first is independent loss.
 pub data Findings {
   counts: Counts,
@@ -33,18 +48,7 @@ pub fn Findings.link(self) -> Model { @fits[@chosen].link }
 pub fn of(lines: [Probe], lesson: Lesson) -> Findings {
   require not lines.is_empty()
 
-  // The counts are the log's. Each probe counts once, and is lost just if no line has its reply.
-  spec numbers = numbers_in(lines)
-  claim result.counts.probes == numbers.size
-  claim result.counts.repeats == lines.size - numbers.size
-  claim result.counts.lost == numbers.count(number => not says_answered(lines, number))
-  claim result.counts.late_replies
-    == numbers.count(number => says_lost(lines, number) and says_answered(lines, number))
-
-  // Time off is all the other numbers from the log's lowest to its highest.
-  claim numbers.has(result.counts.first) and numbers.has(result.counts.last)
-  claim every number in numbers { result.counts.first <= number <= result.counts.last }
-  claim result.counts.off() == result.counts.last - result.counts.first + 1 - numbers.size
+  claim are_counts_of(result.counts, lines)
 
   // A model with hidden states is only reported if it beats the one with independent loss.
   claim result.fits[0].link.states.size == 1
@@ -83,6 +87,10 @@ pub fn of(lines: [Probe], lesson: Lesson) -> Findings {
 
   merged = probes.merge(lines)
   counts = count_merged(lines, merged)
+  prove if lines.all(line => not line.is_lost) {
+    every number in numbers_in(lines) { says_answered(lines, number) }
+  }
+
   log = runs.of(merged)
   fits = fit.each_size(likelihood.plan(log), counts.loss())
   chosen = choice.best(fits, counts.probes)
@@ -93,6 +101,7 @@ pub fn of(lines: [Probe], lesson: Lesson) -> Findings {
 // The counts alone, for a log that isn't analyzed as a whole.
 pub fn count(lines: [Probe]) -> Counts {
   require not lines.is_empty()
+  claim are_counts_of(result, lines)
 
   count_merged(lines, probes.merge(lines))
 }
@@ -100,6 +109,7 @@ pub fn count(lines: [Probe]) -> Counts {
 fn count_merged(lines: [Probe], merged: [Probe]) -> Counts {
   require not lines.is_empty()
   proved require probes.is_merge_of(merged, lines)
+  claim are_counts_of(result, lines)
 
   proof probes.merge_counts_each_once(merged, lines)
   Counts {

@@ -125,6 +125,16 @@ fn main() -> u8 {
     }
   }
 
+  // Either way, "Log" is given the counts of the whole log, and a clock that covers all of it.
+  claim before report.write(reported, _, _, dated_by, whole, _) {
+    any read_log(_, _) returned log {
+      findings.are_counts_of(whole else reported.counts, log)
+        and if dated_by is some(times) {
+          every line in log { times.covers(line.number) }
+        }
+    }
+  }
+
   options = cli.read<Options>("lossburst") catch e { return cli.report(e) }
   var lines = read_log(options.file, probes_in(options.max_late, options.interval)) catch e {
     return match e {

@@ -79,8 +79,31 @@ fn Days.has(self, date: Int) -> Bool { @chosen.has(Day.all[(date + Int(Day.thu))
 
 pub data Schedule { hours: Hours, days: Days }
 
+// The rule: this minute, counted from the start of 1970, is in a range that began on a chosen day.
+// No range is longer than a day, so that was the same day or the one before.
+pub spec fn Schedule.chooses(self, minute: Int) -> Bool {
+  today = minute.floor_div(1440)
+  any range in @hours.ranges {
+    is_in_range_from(today, range, @days, minute)
+      or is_in_range_from(today - 1, range, @days, minute)
+  }
+}
+
+spec fn is_in_range_from(date: Int, range: Range, days: Days, minute: Int) -> Bool {
+  end_date = if range.end < range.start { date + 1 } else { date }
+  days.chosen.has(Day.all[(date + 3).floor_mod(7)])
+    and 1440 * date + range.start <= minute < 1440 * end_date + range.end
+}
+
+pub spec fn Schedule.keeps(self, number: probes.Number, clock: LogClock) -> Bool {
+  @chooses(clock.due(number).micros().floor_div(60_000_000))
+}
+
 // A range that ends earlier than it starts runs past midnight, and belongs to its first day.
 fn Schedule.has(self, date: Int, minute: Int) -> Bool {
+  require 0 <= minute < minutes_in_day
+  claim result == @chooses(date * minutes_in_day + minute)
+
   @hours.ranges.any(range => {
     if range.start < range.end {
       @days.has(date) and range.start <= minute < range.end
@@ -92,10 +115,37 @@ fn Schedule.has(self, date: Int, minute: Int) -> Bool {
 
 // Returns the lines of the probes that were due in the chosen hours.
 pub fn Schedule.keep(self, lines: [Probe], clock: LogClock) -> List<Probe> {
+  claim result == lines.filter(line => @keeps(line.number, clock))
+
   // Every week is alike, so a table of the first keeps a long log quick, however many ranges there
   // are.
   week = List.filled_by(minutes_in_week, at => @has(at / minutes_in_day, at % minutes_in_day))
+  prove every at in 0..minutes_in_week { week[at] == @chooses(at) }
+  prove every minute: Int { week[minute.floor_mod(minutes_in_week)] == @chooses(minute) } by {
+    weeks_are_alike(self, minute)
+  }
+
   lines.filter(line => {
     week[clock.due(line.number).micros().floor_div(micros_in_minute).floor_mod(minutes_in_week)]
   })
+}
+
+proof fn weeks_are_alike(schedule: Schedule, minute: Int) {
+  claim schedule.chooses(minute) == schedule.chooses(minute.floor_mod(minutes_in_week))
+}
+
+// Changing what the log says of probes that are left out changes nothing that's kept.
+pub proof fn left_out_results_are_ignored(
+  schedule: Schedule,
+  clock: LogClock,
+  log: [Probe],
+  changed: [Probe],
+) {
+  require log.size == changed.size
+  require every at, line in log {
+    changed[at].number == line.number
+      and (changed[at] == line or not schedule.keeps(line.number, clock))
+  }
+
+  claim schedule.keep(log, clock) == schedule.keep(changed, clock)
 }
