@@ -56,10 +56,18 @@ pub fn LogClock.covers(self, number: Number) -> Bool {
 
 // The hour of the day in which the probe was due.
 pub fn LogClock.hour(self, number: Number) -> time.Hour {
+  claim if @covers(number) {
+    result * 3_600_000_000 <= @exact_due(number) % 86_400_000_000 < (result + 1) * 3_600_000_000
+  }
+
   @due(number).micros().floor_div(micros_in_hour).floor_mod(24)
 }
 
 // One interval before this probe, its hour hadn't begun.
 pub fn LogClock.is_first_of_hour(self, number: Number) -> Bool {
+  claim if @covers(number) {
+    result == (@exact_due(number - 1) < @exact_due(number) / 3_600_000_000 * 3_600_000_000)
+  }
+
   @due(number).micros().floor_mod(micros_in_hour) < @interval.micros()
 }

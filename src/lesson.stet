@@ -50,8 +50,14 @@ pub fn Lesson.chance_uninterrupted(self, link: Model) -> F64 {
 // What the log itself shows, with no model, as a check on the estimates.
 pub data Record { interruptions: Int, lessons: Int, uninterrupted_lessons: Int }
 
+pub spec fn Lesson.interruptions_in(self, log: [Run]) -> Int {
+  log.count(run => run.outcome == :lost and run.length >= @dropout)
+}
+
 // Lessons are laid end to end in each stretch that the logger was on. What's left over isn't used.
 pub fn Lesson.record_in(self, log: [Run]) -> Record {
+  claim result.interruptions == @interruptions_in(log)
+
   var lessons = 0, uninterrupted_lessons = 0, elapsed = 0, is_interrupted = false
   for run in log {
     if run.outcome == :off {

@@ -135,6 +135,16 @@ fn main() -> u8 {
     }
   }
 
+  // The hours add up to the report's own totals.
+  claim before report.write(reported, _, _, _, _, counted) {
+    if counted is some(hours) {
+      hours.probes.sum() == reported.counts.probes
+        and hours.lost.sum() == reported.counts.lost
+        and hours.spells.sum() == reported.spells.size
+        and hours.interruptions.sum() == reported.record.interruptions
+    }
+  }
+
   options = cli.read<Options>("lossburst") catch e { return cli.report(e) }
   var lines = read_log(options.file, probes_in(options.max_late, options.interval)) catch e {
     return match e {
