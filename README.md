@@ -27,12 +27,20 @@ The report counts the probes, compares the models and lists the bad spells. It e
 | `--dropout TIME` | `3s` | How long every probe has to be lost, to interrupt a lesson |
 | `--max-late TIME` | `10m` | How late a reply can be, before it's taken for restarted numbering |
 | `--all-spells` | | List every likely bad spell, and not just the ten longest |
+| `--clock PROBE=TIME` | | The local time at which a probe was due, such as `17=2027-02-01T09:00` |
+| `--hours RANGES` | all | Keep only these hours, such as `09:00-12:00,13:00-15:00` |
+| `--days RANGES` | all | Keep only these days, such as `mon-wed,fri` |
+| `--by-hour` | | End with a row for each hour of the day |
+
+The last three need `--clock`.
 
 With no file, or `-`, it reads standard input. It exits with 1 for a bad line, restarted numbering or
-a log with no probes, with 2 for a bad option or a file that can't be read, and with 3 if it can't
-write the report. On four cores, a month of probes at one a second typically takes a few seconds,
-and a year about half a minute and 1.5 GB. Time also grows with the probes in a lesson, and memory
-with those in a dropout, which only matters if `--interval` is well under a millisecond.
+no probes in the log or its chosen hours, with 2 for a bad option or a file that can't be read, and
+with 3 if it can't write the report.
+
+On four cores, a month of probes at one a second typically takes a few seconds, and a year about half
+a minute and 1.5 GB. Time also grows with the probes in a lesson, and memory with those in a dropout,
+which only matters if `--interval` is well under a millisecond.
 
 ## The log
 Each line has a probe's number, and `ok` or `lost`. Numbers go up by one for each interval, even
@@ -67,6 +75,38 @@ A restart still goes unnoticed if:
 In all but the last case, probes that share a number count as one, so look for more repeats or late
 replies than you'd expect.
 
+## The time of day
+A link that's congested every evening can look poor over a week, and still be fine in school hours.
+
+    tmp/lossburst tmp/day.log --clock 1=2027-02-01T00:00 --hours 09:00-15:00 --days mon-fri --by-hour
+
+`--clock 17=2027-02-01T09:00` says that probe 17, logged or not, was due at that local time. Seconds
+(`T09:00:30`) are optional. Every other probe's time follows exactly from `--interval`, and the report
+then dates the log and each listed spell. The clock and every logged probe have to be in the years
+1970 to 9999.
+
+**There are no time zones or daylight saving.** If the clocks changed during a log, the times on the
+far side of that change are out by as much.
+
+### Chosen hours
+- A range of hours includes its start, but not its end. Only an end may be `24:00`. A range such as
+  `22:00-02:00` runs past midnight, and belongs to the day on which it starts.
+- A range of days includes both ends, and may wrap, as in `fri-mon`.
+- Ranges may touch, overlap and come in any order. Join them with commas, in one option.
+
+"Log" still describes the whole log, and bad lines and restarts are refused anywhere in it. "Chosen
+hours" counts the probes that were kept and left out. Every later section is what the kept probes'
+lines alone would give, even where it says "this log". So hours that are left out are like time off,
+and a spell that's cut at 15:00 "may be longer".
+
+### Hour by hour
+`--by-hour` gives a row for each hour of the day that has kept probes, with all dates together.
+Labeled spells, listed or not, and interruptions each count in the hour of their first probe.
+
+On each date, one lesson starts at the first probe number that's due in the hour. It counts only if
+all of its probes were logged and kept, and only losses inside it can interrupt it. These lessons can
+overlap or leave gaps, so they needn't add up to those of "Seen in this log".
+
 ## How it works
 - It fits independent loss, and hidden Markov models of two and three states, by maximum likelihood.
   The link goes on changing state while the logger is off, but nothing is seen of it.
@@ -82,6 +122,9 @@ replies than you'd expect.
   would only reflect how long the logger was off. So "Typical length", "How often" and each "Mean
   stay" read `unknown`. If one of those spells lost every probe, the estimate's "Interrupted" does
   too. The lesson's chance is still given.
+- **A state's mean stay can still rest on time off, or on hours left out.** It's given even if only
+  other states' spells were seen to begin or end. So a bursty day, two years off and a dead day give
+  the dead state a mean stay of 222 days.
 - The lesson's chance is worked out exactly from the chosen model, for a random start time. It has
   no error bars, and the model knows nothing of the time of day. Compare it with the row "Seen in
   this log", which uses no model.
@@ -95,10 +138,13 @@ These are proved for every run that finishes. It isn't proved that a run never c
 
 | Proved | Where the proof stops, and tests take over |
 |-|-|
-| Apart from its comment, a line is accepted only if it's blank, or is a number and `ok` or `lost`, and it's read as just that. A refused line means no report, and an exit code that isn't 0. The analysis is given every probe that's parsed, and no other. | Splitting the input into lines, keeping each line just once, noticing a lone CR in a comment, and that a good log does get its report. |
+| Apart from its comment, a line is accepted only if it's blank, or is a number and `ok` or `lost`, and it's read as just that. A refused line means no report, and an exit code that isn't 0. The analysis is given every probe that's parsed, apart from those that `--hours` or `--days` leave out, and no other. | Splitting the input into lines, keeping each line just once, noticing a lone CR in a comment, and that a good log does get its report. |
 | Once its lines are parsed, a log is refused as restarted just if the rule above says so, and the line that's found is the earliest that breaks it. There's then no report, and the exit code isn't 0. | The message and its line number, passing on `--max-late`, and that accepted logs can be joined. |
 | In a log that's accepted, each probe is kept exactly once, however the lines are shuffled or repeated. It's lost just if no line says that it was answered. The counts of probes, losses, repeats, late replies and time off are those of the parsed lines. | Printing the counts, and turning them into times and percentages. |
-| The models are fitted to those probes' results in the order of their numbers, with each missing number as time off in its own place. | Working out a likelihood from that, and that time off adds nothing to it or to a model's loss. |
+| With a clock, there's only a report if every logged probe is due in the years 1970 to 9999, and each one's time is then exact. | Reading `--clock`, refusing a bad one with the right message and code, and printing the times. |
+| A line is kept just if its probe was due in a range of hours that began on a chosen day. Changing a left-out probe's result changes nothing that's analyzed. The counts for "Log" are still the whole log's. | Reading `--hours` and `--days`, their defaults, the count of probes left out, and which counts each section prints. |
+| The hourly probes, losses, spells and interruptions add up to the report's own totals. Each probe and loss counts in the hour when it was due. A lesson that's found for an hour starts with it, has no probe missing, and is interrupted just if a whole dropout is inside it. | The hour of a spell or an interruption, that every such lesson is found and counted once, and laying out the table. |
+| The models are fitted to the kept probes' results in the order of their numbers, with each missing number as time off in its own place. | Working out a likelihood from that, and that time off adds nothing to it or to a model's loss. |
 | A model with hidden states is chosen only if its BIC is lower than that of independent loss at the log's own loss rate. No model that was fitted has a lower BIC, and a tie goes to the one that's listed first. Each BIC uses the likelihood that's worked out for that very model. | The fits, working out a likelihood, and that two states are listed before three. |
 | A probe is in a labeled spell just if its chance of being bad, worked out from the chosen model, is over a half. Spells never include time off, overlap or touch. | That chance, which states are bad, and a spell's losses and "may be longer". |
 | A spell was seen to begin or end just if the log has a line for the probe beside it. The typical length, how often and the mean stays are unknown just if there are labeled spells and none was seen to do either. | Laying out those tables, and the figures that they give otherwise. |
@@ -113,6 +159,8 @@ How the rest is tested:
   best model. Its long-run loss is compared with the log's, on logs whose losses touch time off.
 - Drawn logs are run through the command, and its refusals are compared with a plain version of the
   rule on restarts. Stretching the time off changes no time that's given for unseen outages.
+- The chosen hours and the hourly counts are compared with plain versions, on drawn ranges and logs.
+  A report on chosen hours is compared with that of a log that's cut by hand.
 - A whole report, with the typical length and rate of bad spells, is compared with figures that were
   worked out separately. Other tests run the command itself, on up to a month of probes.
 
