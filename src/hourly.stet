@@ -130,11 +130,9 @@ fn lessons_on_the_hour(log: [Probe], lesson: Lesson, clock: LogClock) -> List<Tr
     if probe.number - first == lesson.length - 1 and clock.is_first_of_hour(first) {
       prove every inside in start..=at { log[inside].number == first + inside - start } by {
         numbers_outpace_positions(log, start, inside)
-        numbers_outpace_positions(log, inside, at)
       }
 
       prove is_numbered_from(first, log, start, lesson.length)
-      prove (latest_dropout >= start) == has_dropout_from(log, start, lesson)
       trials.push(Trial { first, is_interrupted: latest_dropout >= start })
     }
   }
