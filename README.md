@@ -140,7 +140,7 @@ These are proved for every run that finishes. It isn't proved that a run never c
 |-|-|
 | Apart from its comment, a line is accepted only if it's blank, or is a number and `ok` or `lost`, and it's read as just that. A refused line means no report, and an exit code that isn't 0. The analysis is given every probe that's parsed, apart from those that `--hours` or `--days` leave out, and no other. | Splitting the input into lines, keeping each line just once, noticing a lone CR in a comment, and that a good log does get its report. |
 | Once its lines are parsed, a log is refused as restarted just if the rule above says so, and the line that's found is the earliest that breaks it. There's then no report, and the exit code isn't 0. | The message and its line number, passing on `--max-late`, and that accepted logs can be joined. |
-| In a log that's accepted, each probe is kept exactly once, however the lines are shuffled or repeated. It's lost just if no line says that it was answered. The counts of probes, losses, repeats, late replies and time off are those of the parsed lines. | Printing the counts, and turning them into times and percentages. |
+| In a log that's accepted, each probe counts exactly once, however the lines are shuffled or repeated. It's lost just if no line says that it was answered. The counts of probes, losses, repeats, late replies and time off are those of the parsed lines. | Printing the counts, and turning them into times and percentages. |
 | With a clock, there's only a report if every logged probe is due in the years 1970 to 9999, and each one's time is then exact. | Reading `--clock`, refusing a bad one with the right message and code, and printing the times. |
 | A line is kept just if its probe was due in a range of hours that began on a chosen day. Changing a left-out probe's result changes nothing that's analyzed. The counts for "Log" are still the whole log's. | Reading `--hours` and `--days`, their defaults, the count of probes left out, and which counts each section prints. |
 | The hourly probes, losses, spells and interruptions add up to the report's own totals. Each probe and loss counts in the hour when it was due. A lesson that's found for an hour starts with it, has no probe missing, and is interrupted just if a whole dropout is inside it. | The hour of a spell or an interruption, that every such lesson is found and counted once, and laying out the table. |
