@@ -1,10 +1,10 @@
 # Notes
 
 ## Open questions
-- **Should a lesson start at probe 0, if that's due partway through an hour?** It has the hour's
-  lowest probe number, but `--by-hour` only starts a lesson there if it's due less than one
-  `--interval` into the hour. Otherwise a log that began at 09:59 would give `09:00` a lesson if it
-  was numbered from 0, and none if it was numbered from 1.
+- **Should `--join` reach across time off?** It was asked to join any spells with at most `TIME`
+  between them, but the joined spell would then label time off as bad, against rule 2. So spells stay
+  apart if even one number between them has no line, or is in hours that are left out (rule 8).
+  Joining them would take a change to rule 2, and a rule for what "Length" and "Lost" then count.
 
 ## Rules that must always hold
 1. In a log that's accepted, every probe counts exactly once, even when its replies arrive twice or
@@ -19,14 +19,20 @@
    opposite result, there's a line for a probe that's numbered more than `--max-late` above it.
 7. If there are labeled spells, listed or not, and none was seen to begin or end, their typical
    length, how often they come and every mean stay are unknown. If one of them also lost all of its
-   probes, so is the estimate's rate of interruptions. No other figure is ever unknown.
+   probes, so is the estimate's rate of interruptions. No other figure is ever unknown. This goes by
+   the spells as they are before `--join`.
 8. Every logged probe is kept or left out, just once, by its time alone. "Log" describes the whole
    log, and every section after "Chosen hours" is what the kept probes' lines alone would give. So
    in a log that's accepted, a left-out probe's result changes nothing after "Log".
 9. The hourly probes, losses, spells and interruptions add up to the report's own totals for the
-   kept probes.
-10. The clock's options cost nothing unless they're given. With them, a month's log takes a few
-    seconds at most.
+   kept probes. With `--join`, both count the spells after joining.
+10. `--join` and the clock's options cost nothing unless they're given. With them, a month's log
+    takes a few seconds at most.
+11. Two labeled spells in a row are joined just if there's at most `--join` between them, and all of
+    it was logged and kept. Every spell that's labeled without `--join` lies inside just one spell
+    with it.
+12. Joining never changes a model's figures, or anything about lessons. It only changes "Labeled",
+    the list of spells and the hourly count of spells.
 
 ## Other rules
 - A number with no line is time off.
@@ -41,8 +47,8 @@
 - A tie between models goes to the simpler one. If every probe had the same outcome, only
   independent loss is fitted.
 - A chance or a share is never rounded to 0% or 100%. It's shown as <0.01% or >99.99%.
-- `--lesson`, `--dropout` and `--max-late` must be more than zero, and are rounded up to whole
-  probes. A dropout can't be longer than the lesson. Only losses inside a lesson count toward
+- `--lesson`, `--dropout`, `--max-late` and `--join` must be more than zero, and are rounded up to
+  whole probes. A dropout can't be longer than the lesson. Only losses inside a lesson count toward
   interrupting it.
 - If a log has a bad line and also restarts, the bad line is the one that's named.
 - An outage is one interruption, however long it lasts. Time off never joins two runs of loss.
@@ -57,4 +63,6 @@
   that have no probes.
 - In options, days are in lower case, and each part of a time has two digits. `mon-mon` is just
   Monday, and `22:00-00:00` is the same as `22:00-24:00`.
+- Probe 0 starts an hour's lesson only if it's due less than one `--interval` into that hour, so a
+  log gives the same table whether it's numbered from 0 or from 1.
 - If an option is given twice, the last one counts, even for `--hours` and `--days`.
