@@ -6,6 +6,7 @@ import io
 import ./clock { Anchor, LogClock }
 import ./findings { Counts }
 import ./hourly { Hourly }
+import ./joining
 import ./lesson { Lesson, probes_in }
 import ./probes { Probe }
 import ./report
@@ -21,6 +22,7 @@ data Options {
   lesson: Period = 45m,    // how long a lesson lasts
   dropout: Period = 3s,    // how long every probe has to be lost, to interrupt a lesson
   max_late: Period = 10m,  // how late a reply can be, before it's taken for restarted numbering
+  join: Period?,           // make one spell of those that have at most this time between them
   all_spells: Bool,        // list every likely bad spell, and not just the ten longest
   clock: Anchor?,          // the local time at which a probe was due, as in 17=2027-02-01T09:00
   hours: Hours?,           // keep only these hours, as in 09:00-12:00,13:00-15:00
@@ -38,6 +40,7 @@ Options is cli.Cli {
   lesson as "--lesson TIME"
   dropout as "--dropout TIME"
   max_late as "--max-late TIME"
+  join as "--join TIME"
   clock as "--clock PROBE=TIME"
   hours as "--hours RANGES"
   days as "--days RANGES"
@@ -104,7 +107,7 @@ fn read_log(file: cli.FileOrDash?, max_late: Int) -> List<Probe> {
 
 fn main() -> u8 {
   // There's no report if any line was refused.
-  claim before report.write(_, _, _, _, _, _) { probes.parse_line never failed }
+  claim before report.write(_, _, _, _, _, _, _) { probes.parse_line never failed }
   claim before io.write_stdout(_) { probes.parse_line never failed }
   claim if probes.parse_line failed _ { result != 0 }
 
@@ -126,7 +129,7 @@ fn main() -> u8 {
   }
 
   // Either way, "Log" is given the counts of the whole log, and a clock that covers all of it.
-  claim before report.write(reported, _, _, dated_by, whole, _) {
+  claim before report.write(reported, _, _, dated_by, whole, _, _) {
     any read_log(_, _) returned log {
       findings.are_counts_of(whole else reported.counts, log)
         and if dated_by is some(times) {
@@ -136,11 +139,11 @@ fn main() -> u8 {
   }
 
   // The hours add up to the report's own totals.
-  claim before report.write(reported, _, _, _, _, counted) {
+  claim before report.write(reported, _, _, _, _, counted, listed) {
     if counted is some(hours) {
       hours.probes.sum() == reported.counts.probes
         and hours.lost.sum() == reported.counts.lost
-        and hours.spells.sum() == reported.spells.size
+        and hours.spells.sum() == (listed else reported.spells).size
         and hours.interruptions.sum() == reported.record.interruptions
     }
   }
@@ -178,12 +181,15 @@ fn main() -> u8 {
   }
 
   found = findings.of(lines, lesson)
+  joined =
+    options.join.map(gap => joining.of(found.spells, lines, probes_in(gap, options.interval)))
   var by_hour: Hourly? = none
   if clock is some(times) and options.by_hour {
-    by_hour = hourly.of(lines, found.spells, lesson, times)
+    by_hour = hourly.of(lines, joined else found.spells, lesson, times)
   }
 
-  text = report.write(found, options.interval, options.all_spells, clock, whole_log, by_hour)
+  text =
+    report.write(found, options.interval, options.all_spells, clock, whole_log, by_hour, joined)
   io.write_stdout(text) catch e {
     return io.report(3, "lossburst: the report is incomplete: {e}")
   }

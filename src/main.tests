@@ -714,3 +714,379 @@ test "a spell and an interruption count in the hour of their first probe" with s
     expect run_command(options, input: log) == CommandResult { exit_code: 0, stdout: expected }
   })
 }
+
+// Probes 1 to `last`, of which just those in these ranges are lost.
+fn log_with_outages(last: Int, outages: [(Int, Int)]) -> Text {
+  session(1, last, n => outages.any(((from, to)) => from <= n <= to))
+}
+
+test "spells are joined one after another, across at most the time that's given" with scenarios {
+  expected = """
+    Log
+      Probes        120, numbered 1 to 120 (2 min)
+      Lost          35 (29.17%)
+      Repeats       0
+      Late replies  0
+      Logger off    never
+
+    Models (the lowest BIC wins)
+      Model             Parameters  Log-likelihood    BIC
+      independent loss           1           -72.4  149.7
+      2 hidden states            4           -33.7   86.5  chosen
+      3 hidden states            9           -31.3  105.7
+
+    Hidden states
+      State     Loss  Share of time  Mean stay
+      good    <0.01%         70.83%     17.3 s
+      bad    >99.99%         29.17%      7.1 s
+
+    Bad spells
+      Typical length  7.1 s on average
+      How often       once every 24.4 s
+      Labeled         3 in this log (joined from 5)
+
+    Likely bad spells
+      First  Last  Length      Lost
+         14    40    27 s  20 of 27
+         47    53     7 s    7 of 7
+         90    97     8 s    8 of 8
+
+    Lessons of 20 s, interrupted by 3 lost probes in a row (3 s)
+                                Interrupted        Uninterrupted lessons
+      Estimate                  once every 33 s    38.18%
+      If loss were independent  once every 56.9 s  70.93%
+      Seen in this log          5 times in 2 min   2 of 6
+      The log is shorter than 10 lessons, so the estimate is rough.
+
+    """
+
+  options = "--lesson 20s --join 5s"
+  log = log_with_outages(120, [(14, 20), (26, 31), (34, 40), (47, 53), (90, 97)])
+  with_tool(() => {
+    expect run_command(options, input: log) == CommandResult { exit_code: 0, stdout: expected }
+  })
+}
+
+test "the time to join across is rounded up to whole probes" with scenarios {
+  expected = """
+    Log
+      Probes        100, numbered 1 to 100 (3.3 min)
+      Lost          32 (32.00%)
+      Repeats       0
+      Late replies  0
+      Logger off    never
+
+    Models (the lowest BIC wins)
+      Model             Parameters  Log-likelihood    BIC
+      independent loss           1           -62.7  130.0
+      2 hidden states            4           -27.6   73.6  chosen
+      3 hidden states            9           -25.8   93.0
+
+    Hidden states
+      State     Loss  Share of time  Mean stay
+      good    <0.01%         68.00%     34.7 s
+      bad    >99.99%         32.00%     16.3 s
+
+    Bad spells
+      Typical length  16.3 s on average
+      How often       once every 51 s
+      Labeled         3 in this log (joined from 4)
+
+    Likely bad spells
+      First  Last  Length      Lost
+         11    29    38 s  16 of 19
+         34    41    16 s    8 of 8
+         75    82    16 s    8 of 8
+
+    Lessons of 40 s, interrupted by 3 lost probes in a row (6 s)
+                                Interrupted         Uninterrupted lessons
+      Estimate                  once every 66.3 s   35.58%
+      If loss were independent  once every 89.8 s   64.12%
+      Seen in this log          4 times in 3.3 min  2 of 5
+      The log is shorter than 10 lessons, so the estimate is rough.
+
+    """
+
+  options = "--interval 2s --lesson 40s --dropout 6s --join 5s"
+  log = log_with_outages(100, [(11, 18), (22, 29), (34, 41), (75, 82)])
+  with_tool(() => {
+    expect run_command(options, input: log) == CommandResult { exit_code: 0, stdout: expected }
+  })
+}
+
+test "a joined spell counts each loss between its parts once" with scenarios {
+  expected = """
+    Log
+      Probes        300, numbered 1 to 300 (5 min)
+      Lost          50 (16.67%)
+      Repeats       2
+      Late replies  1
+      Logger off    never
+
+    Models (the lowest BIC wins)
+      Model             Parameters  Log-likelihood    BIC
+      independent loss           1          -135.2  276.0
+      2 hidden states            4           -75.2  173.1  chosen
+      3 hidden states            9           -74.1  199.6
+
+    Hidden states
+      State     Loss  Share of time  Mean stay
+      good     4.59%         87.34%     81.7 s
+      bad    >99.99%         12.66%     11.8 s
+
+    Bad spells
+      Typical length  11.8 s on average
+      How often       once every 93.5 s
+      Labeled         2 in this log (joined from 3)
+
+    Likely bad spells
+      First  Last  Length      Lost
+         41    84    44 s  25 of 44
+        181   194    14 s  14 of 14
+
+    Lessons of 20 s, interrupted by 3 lost probes in a row (3 s)
+                                Interrupted         Uninterrupted lessons
+      Estimate                  once every 109.7 s  74.75%
+      If loss were independent  once every 4.3 min  93.14%
+      Seen in this log          3 times in 5 min    11 of 15
+
+    """
+
+  strays = [8, 27, 62, 98, 120, 139, 163, 215, 236, 251, 277, 290]
+  options = "--lesson 20s --join 30s"
+  log = session(1, 300, n => strays.has(n) or 41 <= n <= 52 or 73 <= n <= 84 or 181 <= n <= 194)
+    .replace("\n62 lost\n", "\n62 lost\n62 lost\n")
+    .replace("\n67 ok\n", "\n67 lost\n67 ok\n")
+  with_tool(() => {
+    expect run_command(options, input: log) == CommandResult { exit_code: 0, stdout: expected }
+  })
+}
+
+test "a joined spell that fills the log may be longer, but its parts are still timed"
+    with scenarios {
+  expected = """
+    Log
+      Probes        60, numbered 1 to 60 (60 s)
+      Lost          26 (43.33%)
+      Repeats       0
+      Late replies  0
+      Logger off    never
+
+    Models (the lowest BIC wins)
+      Model             Parameters  Log-likelihood   BIC
+      independent loss           1           -41.1  86.2
+      2 hidden states            4           -15.4  47.2  chosen
+      3 hidden states            9           -14.6  66.0
+
+    Hidden states
+      State     Loss  Share of time  Mean stay
+      good    <0.01%         56.67%       17 s
+      bad    >99.99%         43.33%       13 s
+
+    Bad spells
+      Typical length  13 s on average
+      How often       once every 30 s
+      Labeled         1 in this log (joined from 3)
+
+    Likely bad spells
+      First  Last  Length      Lost
+          1    60    60 s  26 of 60  may be longer
+
+    Lessons of 20 s, interrupted by 3 lost probes in a row (3 s)
+                                Interrupted        Uninterrupted lessons
+      Estimate                  once every 35.2 s  26.81%
+      If loss were independent  once every 21.7 s  35.58%
+      Seen in this log          3 times in 60 s    0 of 3
+      The log is shorter than 10 lessons, so the estimate is rough.
+
+    """
+
+  options = "--lesson 20s --join 60m"
+  log = log_with_outages(60, [(1, 9), (26, 33), (52, 60)])
+  with_tool(() => {
+    expect run_command(options, input: log) == CommandResult { exit_code: 0, stdout: expected }
+  })
+}
+
+test "nothing is said of joining if no spells were joined" with scenarios {
+  expected = """
+    Log
+      Probes        80, numbered 1 to 80 (80 s)
+      Lost          16 (20.00%)
+      Repeats       0
+      Late replies  0
+      Logger off    never
+
+    Models (the lowest BIC wins)
+      Model             Parameters  Log-likelihood   BIC
+      independent loss           1           -40.0  84.4
+      2 hidden states            4           -15.1  47.8  chosen
+      3 hidden states            9           -14.2  67.9
+
+    Hidden states
+      State     Loss  Share of time  Mean stay
+      good    <0.01%         80.00%     33.5 s
+      bad    >99.99%         20.00%      8.4 s
+
+    Bad spells
+      Typical length  8.4 s on average
+      How often       once every 41.9 s
+      Labeled         2 in this log
+
+    Likely bad spells
+      First  Last  Length    Lost
+         11    18     8 s  8 of 8
+         51    58     8 s  8 of 8
+
+    Lessons of 20 s, interrupted by 3 lost probes in a row (3 s)
+                                Interrupted         Uninterrupted lessons
+      Estimate                  once every 54 s     57.07%
+      If loss were independent  once every 2.6 min  88.76%
+      Seen in this log          2 times in 80 s     2 of 4
+      The log is shorter than 10 lessons, so the estimate is rough.
+
+    """
+
+  options = "--lesson 20s --join 30s"
+  log = log_with_outages(80, [(11, 18), (51, 58)])
+  with_tool(() => {
+    expect run_command(options, input: log) == CommandResult { exit_code: 0, stdout: expected }
+  })
+}
+
+// Eleven outages that are far apart, and then three shorter ones that are close together.
+fn flapping_log() -> Text {
+  log_with_outages(400, [
+    (11, 18),
+    (41, 49),
+    (71, 77),
+    (101, 110),
+    (131, 138),
+    (161, 167),
+    (191, 199),
+    (221, 231),
+    (251, 257),
+    (281, 288),
+    (311, 322),
+    (351, 355),
+    (360, 364),
+    (369, 373),
+  ])
+}
+
+test "the ten longest spells are picked after joining" with scenarios {
+  expected = """
+    Log
+      Probes        400, numbered 1 to 400 (6.7 min)
+      Lost          111 (27.75%)
+      Repeats       0
+      Late replies  0
+      Logger off    never
+
+    Models (the lowest BIC wins)
+      Model             Parameters  Log-likelihood    BIC
+      independent loss           1          -236.2  478.5
+      2 hidden states            4           -98.4  220.7  chosen
+      3 hidden states            9           -92.6  239.1
+
+    Hidden states
+      State     Loss  Share of time  Mean stay
+      good    <0.01%         72.25%     20.8 s
+      bad    >99.99%         27.75%        8 s
+
+    Bad spells
+      Typical length  8 s on average
+      How often       once every 28.8 s
+      Labeled         12 in this log (joined from 14)
+
+    The 10 longest likely bad spells (--all-spells lists the rest)
+      First  Last  Length      Lost
+         11    18     8 s    8 of 8
+         41    49     9 s    9 of 9
+         71    77     7 s    7 of 7
+        101   110    10 s  10 of 10
+        131   138     8 s    8 of 8
+        191   199     9 s    9 of 9
+        221   231    11 s  11 of 11
+        281   288     8 s    8 of 8
+        311   322    12 s  12 of 12
+        351   373    23 s  15 of 23
+
+    Lessons of 20 s, interrupted by 3 lost probes in a row (3 s)
+                                Interrupted          Uninterrupted lessons
+      Estimate                  once every 37.6 s    42.25%
+      If loss were independent  once every 64.8 s    74.16%
+      Seen in this log          14 times in 6.7 min  7 of 20
+
+    """
+
+  options = "--lesson 20s --join 10s"
+  log = flapping_log()
+  with_tool(() => {
+    expect run_command(options, input: log) == CommandResult { exit_code: 0, stdout: expected }
+  })
+}
+
+test "a joined spell counts once, in the hour of its first probe" with scenarios {
+  expected = """
+    Log
+      Probes        180, numbered 1 to 180 (3 h)
+      Lost          25 (13.89%)
+      Repeats       0
+      Late replies  0
+      Logger off    never
+      Clock         Mon 2027-02-01 09:00:00 to Mon 2027-02-01 11:59:00
+
+    Models (the lowest BIC wins)
+      Model             Parameters  Log-likelihood    BIC
+      independent loss           1           -72.5  150.3
+      2 hidden states            4           -24.1   69.0  chosen
+      3 hidden states            9           -22.7   92.2
+
+    Hidden states
+      State     Loss  Share of time  Mean stay
+      good    <0.01%         86.11%   53.1 min
+      bad    >99.99%         13.89%    8.6 min
+
+    Bad spells
+      Typical length  8.6 min on average
+      How often       once every 61.6 min
+      Labeled         2 in this log (joined from 3)
+
+    Likely bad spells
+      Began                    First  Last  Length      Lost
+      Mon 2027-02-01 09:47:00     48    70  23 min  16 of 23
+      Mon 2027-02-01 11:19:00    140   148   9 min    9 of 9
+
+    Lessons of 30 min, interrupted by 3 lost probes in a row (3 min)
+                                Interrupted        Uninterrupted lessons
+      Estimate                  once every 79 min  59.97%
+      If loss were independent  once every 7.2 h   93.66%
+      Seen in this log          3 times in 3 h     3 of 6
+      The log is shorter than 10 lessons, so the estimate is rough.
+
+    By hour of the day
+      Hour   Probes  Lost    Loss  Spells  Interruptions  Uninterrupted lessons
+      09:00      60     8  13.33%       1              1                 1 of 1
+      10:00      60     8  13.33%       0              1                 0 of 1
+      11:00      60     9  15.00%       1              1                 0 of 1
+
+    """
+
+  options =
+    "--interval 1m --lesson 30m --dropout 3m --clock 1=2027-02-01T09:00 " + "--by-hour --join 10m"
+  log = log_with_outages(180, [(48, 55), (63, 70), (140, 148)])
+  with_tool(() => {
+    expect run_command(options, input: log) == CommandResult { exit_code: 0, stdout: expected }
+  })
+}
+
+test "a --join that isn't a time of more than zero is refused" with scenarios {
+  with_tool(() => {
+    for time in ["0s", "-5s", "5", "soon", ""] {
+      refusal = run_command("--join {time}", input: "1 ok\n2 lost\n3 ok\n")
+      expect refusal.exit_code == 2 and refusal.stdout == ""
+      expect refusal.stderr.starts_with("lossburst: --join")
+    }
+  })
+}

@@ -14,6 +14,7 @@ const spells_in_short_list = 10
 const enough_lessons = 10
 
 // If `found` only covers some chosen hours, `whole_log` has the counts for all of the log.
+// `joined` is what --join makes of its spells, which is then counted and listed in their place.
 pub fn write(
   found: Findings,
   interval: Duration,
@@ -21,10 +22,11 @@ pub fn write(
   clock: LogClock? = none,
   whole_log: Counts? = none,
   by_hour: Hourly? = none,
+  joined: List<Spell>? = none,
 ) -> Text {
-  // Every labeled spell has a say in what's unknown, and not just those that are listed.
+  // What's unknown goes by every labeled spell, listed or not, as it was before joining.
   claim before states_section(_, labeled, _) { labeled == found.spells }
-  claim before spells_section(_, labeled, _) { labeled == found.spells }
+  claim before spells_section(_, labeled, _, _) { labeled == found.spells }
 
   var sections: List<Text> = [log_section(whole_log else found.counts, interval, clock)]
   if whole_log is some(whole) {
@@ -33,15 +35,16 @@ pub fn write(
 
   sections.push(models_section(found))
   link = found.link()
+  shown = joined else found.spells
   if link.states.size == 1 {
     sections.push("Bad spells\n  None, since no bursty model beats independent loss.\n")
   } else {
     sections.push(states_section(link, found.spells, interval))
-    sections.push(spells_section(link, found.spells, interval))
+    sections.push(spells_section(link, found.spells, shown.size, interval))
   }
 
-  if not found.spells.is_empty() {
-    sections.push(spell_list(found.spells, interval, lists_all_spells, clock))
+  if not shown.is_empty() {
+    sections.push(spell_list(shown, interval, lists_all_spells, clock))
   }
 
   sections.push(lesson_section(found, interval))
@@ -133,7 +136,7 @@ fn states_section(link: Model, labeled: [Spell], interval: Duration) -> Text {
   "Hidden states\n" + indented_table(rows, [:left, :right, :right, :right])
 }
 
-fn spells_section(link: Model, labeled: [Spell], interval: Duration) -> Text {
+fn spells_section(link: Model, labeled: [Spell], after_joining: Size, interval: Duration) -> Text {
   claim before indented_table(cells, _) {
     if spells.are_untimed(labeled) {
       cells[0][1].starts_with("unknown") and cells[1][1] == "unknown"
@@ -150,11 +153,11 @@ fn spells_section(link: Model, labeled: [Spell], interval: Duration) -> Text {
     rate = wording.rate(pattern.starts_per_probe, interval)
   }
 
-  "Bad spells\n" + indented_table([
-    ["Typical length", length],
-    ["How often", rate],
-    ["Labeled", "{labeled.size.with_commas()} in this log"],
-  ])
+  var count = "{after_joining.with_commas()} in this log"
+  if after_joining < labeled.size { count.add(" (joined from {labeled.size.with_commas()})") }
+
+  "Bad spells\n"
+    + indented_table([["Typical length", length], ["How often", rate], ["Labeled", count]])
 }
 
 fn spell_list(
