@@ -1,5 +1,7 @@
 // These tests run the real main on a simulated machine.
 import server/scenarios { CommandResult, run_command }
+import ./runs { Outcome }
+import ./samples
 
 const untidy_log = "# Monday\n2 ok\n1 ok\r\n3 lost\n2 ok\n\n4 lost\n3 ok\n605 ok"
 
@@ -1087,6 +1089,77 @@ test "a --join that isn't a time of more than zero is refused" with scenarios {
       refusal = run_command("--join {time}", input: "1 ok\n2 lost\n3 ok\n")
       expect refusal.exit_code == 2 and refusal.stdout == ""
       expect refusal.stderr.starts_with("lossburst: --join")
+    }
+  })
+}
+
+test "--all-spells lists the joined spells, and ten or fewer need no short list" with scenarios {
+  with_tool(() => {
+    full_list = run_command("--join 10s --all-spells", input: flapping_log()).stdout
+    expect listed_spells(full_list).size == 12 and listed_spells(full_list).last() == (351, 373)
+
+    // Only the gaps of 22 probes or fewer are closed.
+    short_list = run_command("--join 22s", input: flapping_log()).stdout
+    expect short_list.contains("  5 in this log (joined from 14)\n\nLikely bad spells\n")
+    expect listed_spells(short_list) == [(11, 77), (101, 167), (191, 257), (281, 322), (351, 373)]
+  })
+}
+
+// The first and last probes of each spell, in a report that has no clock.
+fn listed_spells(report: Str) -> List<(Int, Int)> {
+  report.lines().filter_map(row => {
+    (try row.words().get(0)?.to_int(), try row.words().get(1)?.to_int())
+  })
+}
+
+test "spells aren't joined across time off, or hours that are left out" with scenarios {
+  with_tool(() => {
+    log = log_with_outages(80, [(11, 18), (31, 38), (51, 58)]).replace("\n45 ok\n", "\n")
+    expect listed_spells(run_command("--join 60m", input: log).stdout) == [(11, 38), (51, 58)]
+
+    // Only Friday morning's two spells have nothing but kept probes between them.
+    expected = """
+        Labeled         3 in this log (joined from 4)
+
+      Likely bad spells
+        Began                    First  Last  Length     Lost
+        Fri 2027-02-05 09:00:00      6    23     3 h  5 of 18  may be longer
+        Fri 2027-02-05 14:50:00     41    41  10 min   1 of 1  may be longer
+        Mon 2027-02-08 09:50:00    443   446  40 min   4 of 4
+
+      """
+
+    expect run_command("{school_options} {school_hours} --join 100h", input: school_log()).stdout
+      .contains(expected)
+  })
+}
+
+// All but the count and the list of spells.
+fn other_figures(report: Str) -> List<Text> {
+  report.split_text("\n\n")
+    .filter(section => not section.starts_with("Likely bad spells"))
+    .map(section => section.cut_text("  Labeled ").0)
+}
+
+test "joining loses no spell, labels no time off, and changes no other figure" (
+  stretches: [(Outcome, Bool); 12],
+) with scenarios {
+  outcomes = [Outcome.answered] + stretches.flat_map(((outcome, is_long)) => {
+    List.filled(if is_long { 12 } else { 5 }, outcome)
+  })
+
+  log = samples.probes_of(outcomes)
+    .map(probe => session(probe.number, probe.number, _ => probe.is_lost))
+    .join("")
+  with_tool(() => {
+    plain = run_command("--lesson 20s --all-spells", input: log).stdout
+    joined = run_command("--lesson 20s --all-spells --join 12s", input: log).stdout
+    expect other_figures(joined) == other_figures(plain) and plain.contains("Estimate")
+
+    wholes = listed_spells(joined)
+    expect wholes.all(((first, last)) => not outcomes[first..=last].has(:off))
+    for (from, to) in listed_spells(plain) {
+      expect wholes.count(((first, last)) => first <= from and to <= last) == 1
     }
   })
 }

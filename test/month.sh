@@ -18,6 +18,18 @@ awk '$2 == "ok" { print $1, "lost" } { print }' log | "$PROGRAM" --all-spells > 
 grep -Ev '^  (Repeats|Late replies)  ' report > expected
 grep -Ev '^  (Repeats|Late replies)  ' late_report | diff expected -
 
+# With no time off, a long enough --join makes one spell, with every loss from its first to its last.
+"$PROGRAM" --join 720h log > joined_report
+spells=$(awk '$1 == "Labeled" { print $2 }' report)
+grep -q "^  Labeled  *1 in this log (joined from $spells)$" joined_report
+listed='^ +[0-9]+ +[0-9]+ '
+first=$(grep -E "$listed" report | awk 'NR == 1 { print $1 }')
+last=$(grep -E "$listed" report | awk 'END { print $2 }')
+lost=$(sed -n "$first,${last}p" log | grep -c lost)
+grep -Eq "^ +$first +$last .* $lost of $((last - first + 1))" joined_report
+grep -Ev "$listed|^ +(Labeled|First) " report > expected
+grep -Ev "$listed|^ +(Labeled|First) " joined_report | diff expected -
+
 # School hours give the same report as a log that's cut by hand. Probe 1 is due as a Monday begins.
 clock='--clock 1=2027-02-01T00:00 --by-hour'
 "$PROGRAM" $clock --hours 09:00-15:00 --days mon-fri log > school_report
