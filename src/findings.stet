@@ -74,6 +74,7 @@ pub fn of(lines: [Probe], lesson: Lesson) -> Findings {
     fit.each_size(likelihood.plan(runs.of(once_each)), result.counts.loss()),
   )
   claim result.spells == spells.label(result.fits[result.chosen].link, once_each)
+  claim spells.are_apart(result.spells)
   claim result.lesson == lesson and result.record == lesson.record_in(runs.of(once_each))
 
   // The link is never blamed for time that the log says nothing about.

@@ -138,6 +138,29 @@ fn main() -> u8 {
     }
   }
 
+  // With --join, and only then, the report is also given its spells, joined within the kept lines.
+  claim before report.write(reported, _, _, _, _, _, listed) {
+    any cli.read<Options>(_) returned given {
+      if given.join is some(gap) {
+        any findings.of(analyzed, _) returned _ {
+          any joining.of(labeled, logged, max_gap) returned wholes {
+            labeled == reported.spells
+              and logged == analyzed
+              and listed == wholes
+              and max_gap == probes_in(gap, given.interval)
+          }
+        }
+      } else {
+        listed is none
+      }
+    }
+  }
+
+  // Joining changes none of the findings, which have all that's said of the models and lessons.
+  claim before report.write(reported, _, _, _, _, _, _) {
+    any findings.of(_, _) returned analysis { identical(reported, analysis) }
+  }
+
   // The hours add up to the report's own totals.
   claim before report.write(reported, _, _, _, _, counted, listed) {
     if counted is some(hours) {

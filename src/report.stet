@@ -28,6 +28,10 @@ pub fn write(
   claim before states_section(_, labeled, _) { labeled == found.spells }
   claim before spells_section(_, labeled, _, _) { labeled == found.spells }
 
+  // The spells that are counted and listed are those after joining.
+  claim before spells_section(_, _, count, _) { count == (joined else found.spells).size }
+  claim before spell_list(listed, _, _, _) { listed == (joined else found.spells) }
+
   var sections: List<Text> = [log_section(whole_log else found.counts, interval, clock)]
   if whole_log is some(whole) {
     sections.push(chosen_hours_section(found.counts, whole.probes, interval))

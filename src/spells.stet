@@ -85,6 +85,10 @@ pub spec fn has_true_ends(spell: Spell, lines: [Probe]) -> Bool {
     and spell.is_end_seen == lines.any(line => line.number == spell.last + 1)
 }
 
+pub spec fn has_true_losses(spell: Spell, probes: [Probe]) -> Bool {
+  spell.lost == probes.count(probe => probe.is_lost and spell.first <= probe.number <= spell.last)
+}
+
 // A probe is labeled bad if the link was more likely than not in a bad state.
 pub fn label(link: Model, probes: [Probe]) -> List<Spell> {
   proved require is_rising(probes)
@@ -97,7 +101,9 @@ pub fn label(link: Model, probes: [Probe]) -> List<Spell> {
   }
 
   claim are_apart(result)
-  claim every spell in result { has_true_ends(spell, probes) }
+  claim every spell in result {
+    has_true_ends(spell, probes) and has_true_losses(spell, probes)
+  }
 
   marks = bad_chances(link, probes).map(chance => chance > 0.5)
   spells = group(probes, marks)
@@ -161,11 +167,15 @@ fn group(probes: [Probe], marks: [Bool]) -> List<Spell> {
   }
 
   claim are_apart(result)
-  claim every spell in result { has_true_ends(spell, probes) }
+  claim every spell in result {
+    has_true_ends(spell, probes) and has_true_losses(spell, probes)
+  }
 
   var spells = List<Spell>()
   for at, probe in probes {
-    invariant every spell in spells { has_true_ends(spell, probes) }
+    invariant every spell in spells {
+      has_true_ends(spell, probes) and has_true_losses(spell, probes)
+    }
 
     if not marks[at] { continue }
 
