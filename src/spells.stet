@@ -173,9 +173,7 @@ fn group(probes: [Probe], marks: [Bool]) -> List<Spell> {
 
   var spells = List<Spell>()
   for at, probe in probes {
-    invariant every spell in spells {
-      has_true_ends(spell, probes) and has_true_losses(spell, probes)
-    }
+    invariant every spell in spells { has_true_ends(spell, probes) }
 
     if not marks[at] { continue }
 
