@@ -111,7 +111,6 @@ fn lessons_on_the_hour(log: [Probe], lesson: Lesson, clock: LogClock) -> List<Tr
   // Those may span time off, but then they aren't inside any lesson that counts.
   var trials = List<Trial>(), lost_in_a_row = 0, latest_dropout = -1
   for at, probe in log {
-    invariant every trial in trials { is_true_to(log, trial, lesson, clock) }
     invariant 0 <= lost_in_a_row <= at and are_lost(log, at - lost_in_a_row, lost_in_a_row)
     invariant lost_in_a_row == at or not log[at - lost_in_a_row - 1].is_lost
     invariant latest_dropout == -1

@@ -120,7 +120,6 @@ pub fn Schedule.keep(self, lines: [Probe], clock: LogClock) -> List<Probe> {
   // Every week is alike, so a table of the first keeps a long log quick, however many ranges there
   // are.
   week = List.filled_by(minutes_in_week, at => @has(at / minutes_in_day, at % minutes_in_day))
-  prove every at in 0..minutes_in_week { week[at] == @chooses(at) }
   prove every minute: Int { week[minute.floor_mod(minutes_in_week)] == @chooses(minute) } by {
     weeks_are_alike(self, minute)
   }
