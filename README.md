@@ -26,6 +26,7 @@ The report counts the probes, compares the models and lists the bad spells. It e
 | `--lesson TIME` | `45m` | How long a lesson lasts |
 | `--dropout TIME` | `3s` | How long every probe has to be lost, to interrupt a lesson |
 | `--max-late TIME` | `10m` | How late a reply can be, before it's taken for restarted numbering |
+| `--join TIME` | | Make one spell of labeled spells that have at most this time between them |
 | `--all-spells` | | List every likely bad spell, and not just the ten longest |
 | `--clock PROBE=TIME` | | The local time at which a probe was due, such as `17=2027-02-01T09:00` |
 | `--hours RANGES` | all | Keep only these hours, such as `09:00-12:00,13:00-15:00` |
@@ -74,6 +75,24 @@ A restart still goes unnoticed if:
 
 In all but the last case, probes that share a number count as one, so look for more repeats or late
 replies than you'd expect.
+
+## Joining spells
+A link that keeps dropping for 20 minutes shows as many short spells, and none may be among the ten
+longest. This makes one line of them:
+
+    tmp/lossburst tmp/day.log --join 30s
+
+- The time is rounded up to whole probes. At one probe a second, `--join 5s` joins a spell that ends
+  at probe 20 to one that begins at 26, but not at 27. Joining goes on from each spell to the next,
+  however long the result.
+- **Spells are never joined across time off, or hours that are left out,** since that time would then
+  be labeled as bad. One number with no line is enough to keep two spells apart.
+- A joined spell's "Length" and "Lost" include what lies between its parts. It "may be longer" if its
+  first or last part may be.
+- "Labeled", the ten longest, `--all-spells` and `--by-hour` go by the spells after joining. If any
+  were joined, "Labeled" reads `3 in this log (joined from 5)`.
+- No other figure changes. "Typical length" and "How often" are still the model's, and what's
+  `unknown` is decided before joining.
 
 ## The time of day
 A link that's congested every evening can look poor over a week, and still be fine in school hours.
@@ -146,8 +165,9 @@ These are proved for every run that finishes. It isn't proved that a run never c
 | The hourly probes, losses, spells and interruptions add up to the report's own totals. Each probe and loss counts in the hour when it was due. A lesson that's found for an hour starts with it, has no probe missing, and is interrupted just if a whole dropout is inside it. | The hour of a spell or an interruption, that every such lesson is found and counted once, and laying out the table. |
 | The models are fitted to the kept probes' results in the order of their numbers, with each missing number as time off in its own place. | Working out a likelihood from that, and that time off adds nothing to it or to a model's loss. |
 | A model with hidden states is chosen only if its BIC is lower than that of independent loss at the log's own loss rate. No model that was fitted has a lower BIC, and a tie goes to the one that's listed first. Each BIC uses the likelihood that's worked out for that very model. | The fits, working out a likelihood, and that two states are listed before three. |
-| A probe is in a labeled spell just if its chance of being bad, worked out from the chosen model, is over a half. Spells never include time off, overlap or touch. | That chance, which states are bad, and a spell's losses and "may be longer". |
-| A spell was seen to begin or end just if the log has a line for the probe beside it. The typical length, how often and the mean stays are unknown just if there are labeled spells and none was seen to do either. | Laying out those tables, and the figures that they give otherwise. |
+| Before any joining, a probe is in a labeled spell just if its chance of being bad, worked out from the chosen model, is over a half. Spells never include time off, overlap or touch, and each has the right count of losses. | That chance, which states are bad, and printing a spell's losses and "may be longer". |
+| With `--join`, two spells in a row are joined just if the gap is at most that time, in whole probes, and all of it was logged and kept. Each labeled spell lies inside just one of the results. Those never include time off, overlap or touch, and each has the right count of losses. The report is given the same models and lesson counts that were found before joining. | Reading `--join`, the wording of "Labeled", and that the rest of the printed report is the same as without it. |
+| A spell was seen to begin or end just if the log has a line for the probe beside it. The typical length, how often and the mean stays are unknown just if there are labeled spells and none was seen to do either, before any joining. | Laying out those tables, and the figures that they give otherwise. |
 | When the longest spells are picked, none that's left out is longer than one that's kept. | Putting those ten in the report. |
 | The "Estimate" row is worked out from the chosen model. In place of a rate, it says "all the time" if every probe was lost, and `unknown` if no spell was seen to begin or end and one lost all of its probes. | The arithmetic of its chance and its rate, rounding them, laying out the table, and passing on the options. |
 
@@ -161,6 +181,8 @@ How the rest is tested:
   rule on restarts. Stretching the time off changes no time that's given for unseen outages.
 - The chosen hours and the hourly counts are compared with plain versions, on drawn ranges and logs.
   A report on chosen hours is compared with that of a log that's cut by hand.
+- Joining is compared with a plain version, on drawn logs. Reports with and without `--join` are
+  compared with each other.
 - A whole report, with the typical length and rate of bad spells, is compared with figures that were
   worked out separately. Other tests run the command itself, on up to a month of probes.
 
