@@ -153,23 +153,66 @@ overlap or leave gaps, so they needn't add up to those of "Seen in this log".
   can mislead. If every tenth probe is lost, every second one may be labeled as a spell.
 
 ## What's proved, and what isn't
-These are proved for every run that finishes. It isn't proved that a run never crashes.
+The proofs cover how probes are counted, and the rules for choosing a model and listing spells.
+**They don't show that an estimate is right.** The fitting, and the arithmetic behind every
+likelihood, chance, rate and typical length, are only tested. So is the rule that time off adds
+nothing to a model's loss. [REVIEWS.md](REVIEWS.md) has logs on which the estimate is far out.
 
-| Proved | Where the proof stops, and tests take over |
-|-|-|
-| Apart from its comment, a line is accepted only if it's blank, or is a number and `ok` or `lost`, and it's read as just that. A refused line means no report, and an exit code that isn't 0. The analysis is given every probe that's parsed, apart from those that `--hours` or `--days` leave out, and no other. | Splitting the input into lines, keeping each line just once, noticing a lone CR in a comment, and that a good log does get its report. |
-| Once its lines are parsed, a log is refused as restarted just if the rule above says so, and the line that's found is the earliest that breaks it. There's then no report, and the exit code isn't 0. | The message and its line number, passing on `--max-late`, and that accepted logs can be joined. |
-| In a log that's accepted, each probe counts exactly once, however the lines are shuffled or repeated. It's lost just if no line says that it was answered. The counts of probes, losses, repeats, late replies and time off are those of the parsed lines. | Printing the counts, and turning them into times and percentages. |
-| With a clock, there's only a report if every logged probe is due in the years 1970 to 9999, and each one's time is then exact. | Reading `--clock`, refusing a bad one with the right message and code, and printing the times. |
-| A line is kept just if its probe was due in a range of hours that began on a chosen day. Changing a left-out probe's result changes nothing that's analyzed. The counts for "Log" are still the whole log's. | Reading `--hours` and `--days`, their defaults, the count of probes left out, and which counts each section prints. |
-| The hourly probes, losses, spells and interruptions add up to the report's own totals. Each probe and loss counts in the hour when it was due. A lesson that's found for an hour starts with it, has no probe missing, and is interrupted just if a whole dropout is inside it. | The hour of a spell or an interruption, that every such lesson is found and counted once, and laying out the table. |
-| The models are fitted to the kept probes' results in the order of their numbers, with each missing number as time off in its own place. | Working out a likelihood from that, and that time off adds nothing to it or to a model's loss. |
-| A model with hidden states is chosen only if its BIC is lower than that of independent loss at the log's own loss rate. No model that was fitted has a lower BIC, and a tie goes to the one that's listed first. Each BIC uses the likelihood that's worked out for that very model. | The fits, working out a likelihood, and that two states are listed before three. |
-| Before any joining, a probe is in a labeled spell just if its chance of being bad, worked out from the chosen model, is over a half. Spells never include time off, overlap or touch, and each has the right count of losses. | That chance, which states are bad, and printing a spell's losses and "may be longer". |
-| With `--join`, two spells in a row are joined just if the gap is at most that time, in whole probes, and all of it was logged and kept. Each labeled spell lies inside just one of the results. Those never include time off, overlap or touch, and each has the right count of losses. The report is given the same models and lesson counts that were found before joining. | Reading `--join`, the wording of "Labeled", and that the rest of the printed report is the same as without it. |
-| A spell was seen to begin or end just if the log has a line for the probe beside it. The typical length, how often and the mean stays are unknown just if there are labeled spells and none was seen to do either, before any joining. | Laying out those tables, and the figures that they give otherwise. |
-| When the longest spells are picked, none that's left out is longer than one that's kept. | Putting those ten in the report. |
-| The "Estimate" row is worked out from the chosen model. In place of a rate, it says "all the time" if every probe was lost, and `unknown` if no spell was seen to begin or end and one lost all of its probes. | The arithmetic of its chance and its rate, rounding them, laying out the table, and passing on the options. |
+These are also only tested, for all of the rules below:
+- reading the options, and passing the right ones to each step;
+- printing the report, including its rounding, times, wording and which figure goes where;
+- the error messages and exact exit codes, and that a good log gets its report without a crash.
+
+The rest of each rule is proved, unless it says otherwise.
+
+**Reading the log**
+- Apart from its comment, a line is accepted only if it's blank, or is a number and `ok` or `lost`,
+  and it's read as just that. Splitting the input into lines, keeping each line just once, and
+  noticing a lone CR in a comment are only tested.
+- A log is refused as restarted just if it breaks the rule under "Restarted numbering", and the
+  earliest probe line that breaks it is found. Its line number in the file is only tested, as is
+  putting two accepted logs together.
+- After a bad line or a restart there's no report, and the exit code isn't 0.
+- In a log that's accepted, each probe counts exactly once, however its lines are shuffled or
+  repeated. It's lost just if no line says that it was answered. The counts of probes, losses,
+  repeats, late replies and time off are right.
+
+**Models and lessons**
+- The models are given every probe that isn't left out by `--hours` or `--days`, in the order of
+  their numbers. Each missing number is given as time off.
+- A model with hidden states is chosen only if its BIC is lower than that of independent loss at the
+  log's own loss rate.
+- Of the models in the report, the chosen one has the lowest BIC, and a tie goes to the one that's
+  listed first. Listing two states before three is only tested. A better model may exist.
+- The "Estimate" row comes from the chosen model. Its rate reads "all the time" if every probe was
+  lost.
+
+**Spells**
+- Before joining, a probe is in a labeled spell just if the chosen model's chance that it was bad is
+  over a half. Which states count as bad is only tested.
+- Spells, joined or not, never include time off, overlap or touch, and each has the right count of
+  losses.
+- A spell was seen to begin or end just if the probe beside it was logged and kept.
+- The typical length, how often and the mean stays are `unknown` just if there are labeled spells and
+  none was seen to begin or end, before joining. If one of them lost every probe, so is the
+  estimate's rate, unless it's "all the time".
+- When the longest spells are picked, none that's left out is longer than one that's picked.
+- `--join` joins two spells in a row just if the gap is at most its time, in whole probes, and all of
+  the gap was logged and kept. Each labeled spell lies inside just one of the results.
+- Joining changes no model, and no count of lessons or interruptions. That the rest of the printed
+  report stays the same is only tested.
+
+**The time of day**
+- A report only has dates if every logged probe is due in the years 1970 to 9999. Each probe's time
+  then follows exactly from the clock and the interval.
+- A probe is kept just if it was due in a chosen range of hours that began on a chosen day. A
+  left-out probe's result changes nothing that's analyzed, and "Log" still counts the whole log. The
+  count of probes left out is only tested.
+- The hourly probes, losses, spells and interruptions add up to the report's totals. Each probe and
+  loss counts in the hour when it was due. The hour of a spell or an interruption is only tested.
+- An hour's lesson starts with that hour, has no probe missing, and is interrupted just if a whole
+  dropout is inside it. Finding every such lesson, and counting them for "Uninterrupted lessons", are
+  only tested.
 
 How the rest is tested:
 - Likelihoods, each probe's chance of being bad, and the lesson's chance are compared with sums over
