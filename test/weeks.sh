@@ -1,0 +1,21 @@
+#!/bin/sh
+# Runs the built program, $PROGRAM, on weeks that have several kinds of trouble.
+set -eu
+
+here=$(dirname "$0")
+python3 "$here/../examples/make_log.py" steady 604800 > steady
+troubled_week() { python3 "$here/add_trouble.py" "$@" < steady; }
+
+# Just one of the report's rows has to meet this awk condition. Its figures have no commas or %.
+expect_row() {
+  if [ "$(tr -d ',%' < report | awk "$1" | wc -l)" -ne 1 ]; then
+    echo "expected a row with $1, but got: $(cat report)"
+    exit 1
+  fi
+}
+
+# One outage doesn't hide 200 dropouts.
+troubled_week 6 200 1800 600 | "$PROGRAM" > report
+expect_row '/chosen$/ && $(NF - 2) >= -62014'
+expect_row '$1 == "Estimate" && 43 <= $NF && $NF <= 45'
+expect_row '$1 == "Labeled" && 190 <= $2 && $2 <= 210'
