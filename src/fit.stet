@@ -60,10 +60,25 @@ fn starts_from(link: Model) -> List<Model> {
     }
   }
 
+  // If longer troubles have the bad state, any rare dropouts are left in the good one. They barely
+  // raise its loss, so no split by loss may reach them. This start gives them the new state.
+  if link.states.size > 1 {
+    var with_dropouts = split(link, 0, 5.0, 0.0, time_in_part: 0.002)
+    with_dropouts.states[link.states.size].loss = 0.99
+    starts.push(with_dropouts)
+  }
+
   starts
 }
 
-fn split(link: Model, parent: Int, stay: F64, log_odds_apart: F64) -> Model {
+// `time_in_part` is the time that the link spends in the new part, for each probe in its parent.
+fn split(
+  link: Model,
+  parent: Int,
+  stay: F64,
+  log_odds_apart: F64,
+  time_in_part: F64 = 0.1,
+) -> Model {
   // A state that's fitted at an extreme has no slope left to climb, so it's drawn back first.
   var states = link.states.map(state => State {
     loss: state.loss.clamp(1e-4, 0.99),
@@ -79,7 +94,7 @@ fn split(link: Model, parent: Int, stay: F64, log_odds_apart: F64) -> Model {
   child.moves[states.size] = child.moves[parent]
   child.moves[parent] = 1.0 / stay
   states[parent].loss = chance_of(log_odds - 0.3 * log_odds_apart)
-  states[parent].moves[states.size] = 0.1 / stay
+  states[parent].moves[states.size] = time_in_part / stay
   states.push(child)
 
   for edit state in states {
