@@ -1163,3 +1163,163 @@ test "joining loses no spell, labels no time off, and changes no other figure" (
     }
   })
 }
+
+test "an estimate that's far above what was seen gets a warning" with scenarios {
+  expected = """
+    Log
+      Probes        100, numbered 1 to 100 (100 s)
+      Lost          8 (8.00%)
+      Repeats       0
+      Late replies  0
+      Logger off    never
+
+    Models (the lowest BIC wins)
+      Model             Parameters  Log-likelihood   BIC
+      independent loss           1           -27.9  60.4  chosen
+      2 hidden states            4           -27.8  74.0
+      3 hidden states            9           -26.0  93.4
+
+    Bad spells
+      None, since no bursty model beats independent loss.
+
+    Lessons of 10 s, interrupted by 1 lost probe (1 s)
+                        Interrupted        Uninterrupted lessons
+      Estimate          once every 13.6 s  43.44%
+      Seen in this log  7 times in 100 s   2 of 10
+      The estimate is far from what was seen, so the model may not suit this link.
+
+    """
+
+  options = "--lesson 10s --dropout 1s"
+  log = session(1, 100, n => [2, 14, 23, 34, 57, 64, 80, 81].has(n))
+  with_tool(() => {
+    expect run_command(options, input: log) == CommandResult { exit_code: 0, stdout: expected }
+  })
+}
+
+test "an estimate that's far below what was seen gets a warning" with scenarios {
+  expected = """
+    Log
+      Probes        100, numbered 1 to 100 (100 s)
+      Lost          9 (9.00%)
+      Repeats       0
+      Late replies  0
+      Logger off    never
+
+    Models (the lowest BIC wins)
+      Model             Parameters  Log-likelihood    BIC
+      independent loss           1           -30.3   65.1  chosen
+      2 hidden states            4           -29.7   77.7
+      3 hidden states            9           -29.3  100.0
+
+    Bad spells
+      None, since no bursty model beats independent loss.
+
+    Lessons of 10 s, interrupted by 1 lost probe (1 s)
+                        Interrupted        Uninterrupted lessons
+      Estimate          once every 12.2 s  38.94%
+      Seen in this log  8 times in 100 s   6 of 10
+      The estimate is far from what was seen, so the model may not suit this link.
+
+    """
+
+  options = "--lesson 10s --dropout 1s"
+  log = session(1, 100, n => [11, 14, 15, 25, 30, 73, 75, 78, 88].has(n))
+  with_tool(() => {
+    expect run_command(options, input: log) == CommandResult { exit_code: 0, stdout: expected }
+  })
+}
+
+test "an estimate within 20 points of ten whole lessons gets no warning" with scenarios {
+  expected = """
+    Log
+      Probes        100, numbered 1 to 100 (100 s)
+      Lost          9 (9.00%)
+      Repeats       0
+      Late replies  0
+      Logger off    never
+
+    Models (the lowest BIC wins)
+      Model             Parameters  Log-likelihood   BIC
+      independent loss           1           -30.3  65.1  chosen
+      2 hidden states            4           -30.2  78.9
+      3 hidden states            9           -27.7  96.9
+
+    Bad spells
+      None, since no bursty model beats independent loss.
+
+    Lessons of 10 s, interrupted by 1 lost probe (1 s)
+                        Interrupted        Uninterrupted lessons
+      Estimate          once every 12.2 s  38.94%
+      Seen in this log  8 times in 100 s   2 of 10
+
+    """
+
+  options = "--lesson 10s --dropout 1s"
+  log = session(1, 100, n => [9, 18, 19, 26, 35, 61, 76, 85, 95].has(n))
+  with_tool(() => {
+    expect run_command(options, input: log) == CommandResult { exit_code: 0, stdout: expected }
+  })
+}
+
+test "a sparse log gets a warning, however many probes it has" with scenarios {
+  expected = """
+    Log
+      Probes        50, numbered 60 to 3000 (50 s)
+      Lost          0 (0.00%)
+      Repeats       0
+      Late replies  0
+      Logger off    48.2 min
+
+    Models (the lowest BIC wins)
+      Model             Parameters  Log-likelihood  BIC
+      independent loss           1             0.0  3.9  chosen
+
+    Bad spells
+      None, since no bursty model beats independent loss.
+
+    Lessons of 5 s, interrupted by 3 lost probes in a row (3 s)
+                        Interrupted            Uninterrupted lessons
+      Estimate          less than once a year  >99.99%
+      Seen in this log  0 times in 50 s        no whole lesson was logged
+      Fewer than 10 whole lessons were logged, so the estimate may be far out.
+
+    """
+
+  options = "--lesson 5s"
+  log = List.filled_by(50, at => "{60 * (at + 1)} ok\n").join("")
+  with_tool(() => {
+    expect run_command(options, input: log) == CommandResult { exit_code: 0, stdout: expected }
+  })
+}
+
+test "one missing line can leave too few whole lessons" with scenarios {
+  expected = """
+    Log
+      Probes        50, numbered 1 to 51 (50 s)
+      Lost          0 (0.00%)
+      Repeats       0
+      Late replies  0
+      Logger off    1 s
+
+    Models (the lowest BIC wins)
+      Model             Parameters  Log-likelihood  BIC
+      independent loss           1             0.0  3.9  chosen
+
+    Bad spells
+      None, since no bursty model beats independent loss.
+
+    Lessons of 5 s, interrupted by 3 lost probes in a row (3 s)
+                        Interrupted            Uninterrupted lessons
+      Estimate          less than once a year  >99.99%
+      Seen in this log  0 times in 50 s        9 of 9
+      Fewer than 10 whole lessons were logged, so the estimate may be far out.
+
+    """
+
+  options = "--lesson 5s"
+  log = session(1, 2, _ => false) + session(4, 51, _ => false)
+  with_tool(() => {
+    expect run_command(options, input: log) == CommandResult { exit_code: 0, stdout: expected }
+  })
+}

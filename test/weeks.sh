@@ -1,5 +1,5 @@
 #!/bin/sh
-# Runs the built program, $PROGRAM, on weeks that have several kinds of trouble.
+# Runs the built program, $PROGRAM, on long logs that are easy to misjudge.
 set -eu
 
 here=$(dirname "$0")
@@ -19,3 +19,11 @@ troubled_week 6 200 1800 600 | "$PROGRAM" > report
 expect_row '/chosen$/ && $(NF - 2) >= -62014'
 expect_row '$1 == "Estimate" && 43 <= $NF && $NF <= 45'
 expect_row '$1 == "Labeled" && 190 <= $2 && $2 <= 210'
+
+# With a longer shower and outage, no state is left for the dropouts, and the report has to warn.
+troubled_week 6 200 7200 3600 | "$PROGRAM" > report
+expect_row '/^  The estimate is far from what was seen/'
+
+# So it does if the lines are too far apart to show any dropout.
+python3 "$here/../examples/make_log.py" bursty 2592000 | awk 'NR % 60 == 0' | "$PROGRAM" > report
+expect_row '/^  Fewer than 10 whole lessons were logged/'
