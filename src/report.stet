@@ -215,6 +215,14 @@ fn lesson_section(found: Findings, interval: Duration) -> Text {
           }
   }
 
+  // It's never left without a warning, unless ten whole lessons bear it out to within 20 points.
+  spec seen = F64(found.record.uninterrupted_lessons) / F64(found.record.lessons)
+  spec estimate = found.lesson.chance_uninterrupted(found.fits[found.chosen].link)
+  claim (found.record.lessons >= 10 and (estimate - seen).abs() < 0.200_000_001)
+    or result.ends_with(", so the estimate is rough.\n")
+    or result.ends_with(", so the estimate may be far out.\n")
+    or result.ends_with(", so the model may not suit this link.\n")
+
   (lesson, record, counts) = (found.lesson, found.record, found.counts)
 
   // A link that's never up has no interruptions to count, which mustn't read as good news.
