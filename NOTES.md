@@ -33,6 +33,8 @@
     with it.
 12. Joining never changes a model's figures, or anything about lessons. It only changes "Labeled",
     the list of spells and the hourly count of spells.
+13. No estimate comes without a warning unless at least 10 whole lessons were seen, and it's within
+    20 points of them.
 
 ## Other rules
 - A number with no line is time off.
@@ -53,7 +55,6 @@
 - If a log has a bad line and also restarts, the bad line is the one that's named.
 - An outage is one interruption, however long it lasts. Time off never joins two runs of loss.
 - "Seen in this log" lays whole lessons end to end in each stretch that the logger was on.
-- The report calls its estimate rough if the log has less time in it than ten lessons.
 - Loss at regular intervals gets no model of its own. It can beat independent loss too, and its
   spells are then one probe long.
 - An `--interval` well under a millisecond may be slow.

@@ -43,6 +43,19 @@ On four cores, a month of probes at one a second typically takes a few seconds, 
 a minute and 1.5 GB. Time also grows with the probes in a lesson, and memory with those in a dropout,
 which only matters if `--interval` is well under a millisecond.
 
+### Warnings
+The lessons section ends with the first of these that applies, if any does.
+
+| Warning | When |
+|-|-|
+| The log is shorter than 10 lessons, so the estimate is rough. | It has fewer probes than ten lessons take |
+| Fewer than 10 whole lessons were logged, so the estimate may be far out. | "Seen in this log" has fewer than ten, as when many lines are missing |
+| The estimate is far from what was seen, so the model may not suit this link. | The unrounded estimate is more than 20 points above or below the share of those lessons that were uninterrupted |
+
+**A link with over three kinds of behavior can be misjudged,** since a model has at most three states.
+If steady loss, a long shower and a long outage take one each, none is left for short dropouts, and
+lessons look far safer than they are. When the report gives the last warning, go by "Seen in this log".
+
 ## The log
 Each line has a probe's number, and `ok` or `lost`. Numbers go up by one for each interval, even
 while the logger is off. Lines may be repeated, and in any order, except that two which disagree

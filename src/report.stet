@@ -10,8 +10,10 @@ import ./wording { date_and_time, percent, time_of }
 
 const spells_in_short_list = 10
 
-// The report warns about a log that has less time in it than this many lessons.
+// An estimate gets a warning unless this many whole lessons were seen, and it's within `max_gap` of
+// their uninterrupted share. The extra hair keeps rounding error from tipping a gap of just 0.2.
 const enough_lessons = 10
+const max_gap = 0.2 + 1e-12
 
 // If `found` only covers some chosen hours, `whole_log` has the counts for all of the log.
 // `joined` is what --join makes of its spells, which is then counted and listed in their place.
@@ -262,11 +264,23 @@ fn lesson_section(found: Findings, interval: Duration) -> Text {
   dropout = time_of(F64(lesson.dropout), interval)
   losses = lesson.dropout.with_noun("lost probe", "lost probes in a row")
   var section = "Lessons of {length}, interrupted by {losses} ({dropout})\n" + indented_table(rows)
-  if counts.probes / enough_lessons < lesson.length {
-    section.add("  The log is shorter than {enough_lessons} lessons, so the estimate is rough.\n")
-  }
-
+  if doubt_about_estimate(found) is some(doubt) { section.add(doubt.warning) }
   section
+}
+
+table Doubt     | warning: Str {
+  short_log     | "  The log is shorter than {enough_lessons} lessons, so the estimate is rough.\n"
+  few_lessons   | "  Fewer than {enough_lessons} whole lessons were logged, so the estimate may be far out.\n"
+  far_from_seen | "  The estimate is far from what was seen, so the model may not suit this link.\n"
+}
+
+fn doubt_about_estimate(found: Findings) -> Doubt? {
+  if found.counts.probes / enough_lessons < found.lesson.length { return :short_log }
+  if found.record.lessons < enough_lessons { return :few_lessons }
+
+  seen = F64(found.record.uninterrupted_lessons) / F64(found.record.lessons)
+  gap = (found.lesson.chance_uninterrupted(found.link()) - seen).abs()
+  if gap <= max_gap { none } else { :far_from_seen }
 }
 
 // An outage is one interruption, so if its length is unknown, so is the rate of interruptions.

@@ -85,6 +85,46 @@ test "the estimate is rough until the log has ten lessons, not counting time off
   expect write(found, 5s, false).contains("the estimate is rough") == (found.counts.probes == 1199)
 }
 
+fn warnings_in(found: Findings) -> List<Text> {
+  rest = write(found, 5s, false).cut_text("  Seen in this log").1 else panic("it has that row")
+  rest.lines()[1..].map(line => "{line}\n")
+}
+
+test "an estimate gets just the first warning that applies" {
+  var found = findings_choosing(2)
+  found.counts.probes = each(1199, 1200)
+  found.record.lessons = each(0, 9, 10)
+  found.record.uninterrupted_lessons = 0
+  doubt: Doubt = match (found.counts.probes, found.record.lessons) {
+    (1199, _) => :short_log
+    (_, 0 | 9) => :few_lessons
+    else => :far_from_seen
+  }
+
+  expect warnings_in(found) == [doubt.warning]
+}
+
+test "the gap from what was seen goes by the chosen model's unrounded estimate" {
+  var found = findings_choosing(2)
+  found.record.lessons = 1_000_000_000
+  edge = (1e9 * (found.lesson.chance_uninterrupted(samples.stormy) - 0.2)).floor().to_int()
+    else panic("it fits")
+  found.record.uninterrupted_lessons = each(edge, edge + 1)
+  expect warnings_in(found).size == Int(found.record.uninterrupted_lessons == edge)
+}
+
+test "a gap of just 20 points gets no warning, above or below" {
+  var found = findings_choosing(0)
+  found.lesson = Lesson { length: 1, dropout: 1 }
+  for estimate in 21..80 {
+    found.fits[0].link.states[0].loss = F64(100 - estimate) / 100.0
+    for gap in [-21, -20, 20, 21] {
+      found.record = Record { ..found.record, lessons: 100, uninterrupted_lessons: estimate + gap }
+      expect warnings_in(found).size == Int(gap.abs() > 20)
+    }
+  }
+}
+
 test "a link is only called dead if it lost every probe" {
   var found = findings_choosing(0)
   found.counts.lost = each(7199, 7200)
