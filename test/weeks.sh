@@ -27,3 +27,14 @@ expect_row '/^  The estimate is far from what was seen/'
 # So it does if the lines are too far apart to show any dropout.
 python3 "$here/../examples/make_log.py" bursty 2592000 | awk 'NR % 60 == 0' | "$PROGRAM" > report
 expect_row '/^  Fewer than 10 whole lessons were logged/'
+
+# Ten dead minutes a day, after a bursty week, leave its bursts as they were.
+{
+  python3 "$here/../examples/make_log.py" bursty 604800
+  awk 'BEGIN { for (d = 8; d < 15; d++) for (i = 1; i <= 600; i++) print 86400 * d + i, "lost" }'
+} | "$PROGRAM" > report
+expect_row '/chosen$/ && $(NF - 2) >= -30470'
+expect_row '$1 == "Estimate" && 2.4 <= $NF && $NF <= 2.6'
+expect_row '/^  good .* 8\.[4-6] min$/'
+expect_row '/^  bad +80\..* s$/ && 9.7 <= $4 && $4 <= 10.3'
+expect_row '/^  bad +>99\.99 +0\.69 /'
