@@ -68,6 +68,34 @@ test "every model loses just as much as the log did, wherever the time off falls
   }
 }
 
+// Puts some dead sessions before log[at], each with this much time off on both sides.
+fn with_outage(log: [Probe], at: Int, sessions: Int, length: Int, off: Int) -> List<Probe> {
+  var lines = copy log[..at], number = at + off
+  for _ in 0..sessions {
+    for step in 0..length { lines.push(Probe { number: number + step, is_lost: true }) }
+    number += length + off
+  }
+
+  lines + log[at..].map(probe => Probe { ..probe, number: number + probe.number - at })
+}
+
+test "an outage beside time off, or an end of the log, leaves the other bursts as they were" {
+  seed = each(0..24)
+  var rng = random.new(seed)
+  log = samples.log_of(samples.bursty, 15_000, seed)
+  off = [0, 100, 86_400, 1 << 50][seed % 4]
+  lines = with_outage(log, 7500 * (seed % 3), rng.between(1, 10), rng.between(600, 5000), off)
+
+  expected = of(log, short_lesson).link()
+  found = of(lines, short_lesson)
+  for state in 0..2 {
+    expect (found.link().mean_stay(state) / expected.mean_stay(state)).is_near(1.0, 0.1)
+  }
+
+  // The dead state has just the time that it was logged for.
+  expect (found.link().shares()[2] * F64(lines.size)).is_near(F64(lines.size - log.size), 10.0)
+}
+
 // Forty probes, and then some time off.
 data Visit { weather: Weather, off: Doublings }
 type Weather = clear | dead | choppy | failing | recovering
