@@ -1,10 +1,12 @@
 # Notes
 
 ## Open questions
-- **Should `--join` reach across time off?** It was asked to join any spells with at most `TIME`
-  between them, but the joined spell would then label time off as bad, against rule 2. So spells stay
-  apart if even one number between them has no line, or is in hours that are left out (rule 8).
-  Joining them would take a change to rule 2, and a rule for what "Length" and "Lost" then count.
+- **Should an outage between stretches of time off always get a state of its own?** Rule 14 holds
+  when the chosen model gives it one. Otherwise rule 2 puts its losses in the bursts' state, and
+  they're stretched. That happens if the link already needs three states: a stormy week's bursts go
+  from 5 s to 9.9 s with ten dead minutes a day for a week. It also happens if the BIC prefers two
+  states, as it may with only a few hours of bursts, a brief outage, or bursts that lose every probe.
+  Ruling it out would take a fourth state, or a choice that isn't by the lowest BIC.
 
 ## Rules that must always hold
 1. In a log that's accepted, every probe counts exactly once, even when its replies arrive twice or
@@ -29,12 +31,14 @@
 10. `--join` and the clock's options cost nothing unless they're given. With them, a month's log
     takes a few seconds at most.
 11. Two labeled spells in a row are joined just if there's at most `--join` between them, and all of
-    it was logged and kept. Every spell that's labeled without `--join` lies inside just one spell
-    with it.
+    it was logged and kept, so never across time off. Every spell that's labeled without `--join`
+    lies inside just one spell with it.
 12. Joining never changes a model's figures, or anything about lessons. It only changes "Labeled",
     the list of spells and the hourly count of spells.
 13. No estimate comes without a warning unless at least 10 whole lessons were seen, and it's within
     20 points of them.
+14. An outage that's logged only between stretches of time off doesn't stretch or thin out the bursts
+    that were seen elsewhere. Where it has no state of its own, see the open question.
 
 ## Other rules
 - A number with no line is time off.

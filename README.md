@@ -145,6 +145,8 @@ overlap or leave gaps, so they needn't add up to those of "Seen in this log".
 - It resizes each state's stays to give it just its share of the logged probes, so that a bad spell
   which touches time off adds no loss that wasn't seen. Every model then loses as much as the log
   did, and they only differ in how that loss bunches.
+- An outage that has a state of its own leaves the other states' stays as they were, however much
+  time off is around it. If it has to share a state with short bursts, it makes them look longer.
 - It chooses the model with the lowest BIC, which charges ln(probes) for each parameter.
 - It labels a probe bad if, given the whole log, the link was more likely than not in a bad state.
 - The typical length and rate of bad spells come from the model. So they include spells too short to

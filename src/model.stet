@@ -49,3 +49,32 @@ pub fn Model.mean_stay(self, state: Int) -> F64 {
 
   1.0 / leaving
 }
+
+// The link goes through the states of `route` and back to the first, this often for each probe.
+pub data RoundTrip { route: List<Int>, rate: F64 }
+
+// Each move of the trip, as the states that it's from and to.
+pub fn RoundTrip.legs(self) -> List<(Int, Int)> {
+  List.filled_by(@route.size, at => (@route[at], @route[(at + 1) % @route.size]))
+}
+
+const routes: List<List<Int>> = [[0, 1], [0, 2], [1, 2], [0, 1, 2], [0, 2, 1]]
+
+// In the long run a state is left as often as it's entered, so the link's moves between states can
+// all be shared out among round trips.
+pub fn Model.round_trips(self) -> List<RoundTrip> {
+  shares = @shares()
+  var unshared = @step(:off), trips = List<RoundTrip>()
+  for i, edit row in unshared.rows { row = matrix.scaled(row, shares[i]) }
+
+  for route in routes {
+    if route.any(state => state >= @states.size) { continue }
+
+    var trip = RoundTrip { route, rate: F64.infinity() }
+    for (i, j) in trip.legs() { trip.rate = min(trip.rate, unshared.rows[i][j]) }
+    for (i, j) in trip.legs() { unshared.rows[i][j] -= trip.rate }
+    trips.push(trip)
+  }
+
+  trips
+}

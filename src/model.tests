@@ -34,3 +34,17 @@ test "the shares are right for a link that hardly ever moves" {
 
   expect link.shares()[1].is_near(0.25, 1e-9)
 }
+
+test "the round trips have each move between states just as often as the link makes it" (
+  seed: Int,
+) {
+  link = samples.random_model(seed)
+  trips = link.round_trips()
+  expect trips.all(trip => trip.rate >= 0.0)
+  for i, share in samples.settled_shares(link) {
+    for j, chance in link.states[i].moves {
+      rate = trips.filter(trip => trip.legs().has((i, j))).sum(trip => trip.rate)
+      expect rate.is_near(if i == j { 0.0 } else { share * chance }, 1e-12)
+    }
+  }
+}
