@@ -1323,3 +1323,174 @@ test "one missing line can leave too few whole lessons" with scenarios {
     expect run_command(options, input: log) == CommandResult { exit_code: 0, stdout: expected }
   })
 }
+
+// Five outages of three probes or more, and five shorter ones, the last of which ends the log.
+fn ragged_log() -> Text {
+  long: List<(Int, Int)> = [(43, 49), (54, 59), (62, 69), (78, 83), (99, 101)]
+  log_with_outages(120, long + [(39, 39), (74, 75), (91, 91), (94, 95), (120, 120)])
+}
+
+test "a stretch of under three probes isn't a spell, unless it may be longer" with scenarios {
+  expected = """
+    Log
+      Probes        120, numbered 1 to 120 (2 min)
+      Lost          37 (30.83%)
+      Repeats       0
+      Late replies  0
+      Logger off    never
+
+    Models (the lowest BIC wins)
+      Model             Parameters  Log-likelihood    BIC
+      independent loss           1           -74.1  153.1
+      2 hidden states            4           -51.2  121.5  chosen
+      3 hidden states            9           -48.7  140.5
+
+    Hidden states
+      State     Loss  Share of time  Mean stay
+      good    <0.01%         69.17%      8.6 s
+      bad    >99.99%         30.83%      3.8 s
+
+    Bad spells
+      Typical length  3.8 s on average
+      How often       once every 12.4 s
+      Labeled         6 in this log
+
+    Likely bad spells
+      First  Last  Length    Lost
+         43    49     7 s  7 of 7
+         54    59     6 s  6 of 6
+         62    69     8 s  8 of 8
+         78    83     6 s  6 of 6
+         99   101     3 s  3 of 3
+        120   120     1 s  1 of 1  may be longer
+
+    Lessons of 20 s, interrupted by 5 lost probes in a row (5 s)
+                                Interrupted         Uninterrupted lessons
+      Estimate                  once every 41.7 s   58.50%
+      If loss were independent  once every 8.6 min  96.85%
+      Seen in this log          4 times in 2 min    4 of 6
+      The log is shorter than 10 lessons, so the estimate is rough.
+
+    """
+
+  options = "--lesson 20s --dropout 5s"
+  log = ragged_log()
+  with_tool(() => {
+    expect run_command(options, input: log) == CommandResult { exit_code: 0, stdout: expected }
+  })
+}
+
+test "a stretch that's too short for a spell doesn't help to join others" with scenarios {
+  expected = """
+    Log
+      Probes        120, numbered 1 to 120 (2 min)
+      Lost          37 (30.83%)
+      Repeats       0
+      Late replies  0
+      Logger off    never
+
+    Models (the lowest BIC wins)
+      Model             Parameters  Log-likelihood    BIC
+      independent loss           1           -74.1  153.1
+      2 hidden states            4           -51.2  121.5  chosen
+      3 hidden states            9           -48.7  140.5
+
+    Hidden states
+      State     Loss  Share of time  Mean stay
+      good    <0.01%         69.17%      8.6 s
+      bad    >99.99%         30.83%      3.8 s
+
+    Bad spells
+      Typical length  3.8 s on average
+      How often       once every 12.4 s
+      Labeled         4 in this log (joined from 6)
+
+    Likely bad spells
+      First  Last  Length      Lost
+         43    69    27 s  21 of 27
+         78    83     6 s    6 of 6
+         99   101     3 s    3 of 3
+        120   120     1 s    1 of 1  may be longer
+
+    Lessons of 20 s, interrupted by 3 lost probes in a row (3 s)
+                                Interrupted        Uninterrupted lessons
+      Estimate                  once every 22.8 s  29.98%
+      If loss were independent  once every 49.3 s  66.97%
+      Seen in this log          5 times in 2 min   3 of 6
+      The log is shorter than 10 lessons, so the estimate is rough.
+
+    """
+
+  options = "--lesson 20s --join 5s"
+  log = ragged_log()
+  with_tool(() => {
+    expect run_command(options, input: log) == CommandResult { exit_code: 0, stdout: expected }
+  })
+}
+
+test "a stretch that's as long as --dropout is a spell" with scenarios {
+  expected = """
+    Log
+      Probes        120, numbered 1 to 120 (2 min)
+      Lost          37 (30.83%)
+      Repeats       0
+      Late replies  0
+      Logger off    never
+
+    Models (the lowest BIC wins)
+      Model             Parameters  Log-likelihood    BIC
+      independent loss           1           -74.1  153.1
+      2 hidden states            4           -51.2  121.5  chosen
+      3 hidden states            9           -48.7  140.5
+
+    Hidden states
+      State     Loss  Share of time  Mean stay
+      good    <0.01%         69.17%      8.6 s
+      bad    >99.99%         30.83%      3.8 s
+
+    Bad spells
+      Typical length  3.8 s on average
+      How often       once every 12.4 s
+      Labeled         8 in this log
+
+    Likely bad spells
+      First  Last  Length    Lost
+         43    49     7 s  7 of 7
+         54    59     6 s  6 of 6
+         62    69     8 s  8 of 8
+         74    75     2 s  2 of 2
+         78    83     6 s  6 of 6
+         94    95     2 s  2 of 2
+         99   101     3 s  3 of 3
+        120   120     1 s  1 of 1  may be longer
+
+    Lessons of 20 s, interrupted by 2 lost probes in a row (2 s)
+                                Interrupted        Uninterrupted lessons
+      Estimate                  once every 16.8 s  16.27%
+      If loss were independent  once every 15.2 s  21.38%
+      Seen in this log          7 times in 2 min   3 of 6
+      The log is shorter than 10 lessons, so the estimate is rough.
+
+    """
+
+  options = "--lesson 20s --dropout 2s"
+  log = ragged_log()
+  with_tool(() => {
+    expect run_command(options, input: log) == CommandResult { exit_code: 0, stdout: expected }
+  })
+}
+
+test "a stretch that's too short for a spell only adds losses to its hour" with scenarios {
+  with_tool(() => {
+    text = run_command("--clock 1=2027-02-01T09:00 --by-hour", input: ragged_log()).stdout
+    expect text.contains("  09:00     120    37  30.83%       6              5 ")
+  })
+}
+
+test "a stretch that's too short for a spell doesn't time the others" with scenarios {
+  log = session(1, 60, n => 30 <= n <= 31) + session(1001, 1030, _ => true)
+  with_tool(() => {
+    expect run_command("--dropout 2s", input: log).stdout.count("unknown") == 0
+    expect run_command("--dropout 3s", input: log).stdout.count("unknown") == 5
+  })
+}

@@ -38,3 +38,12 @@ expect_row '$1 == "Estimate" && 2.4 <= $NF && $NF <= 2.6'
 expect_row '/^  good .* 8\.[4-6] min$/'
 expect_row '/^  bad +80\..* s$/ && 9.7 <= $4 && $4 <= 10.3'
 expect_row '/^  bad +>99\.99 +0\.69 /'
+
+# Scattered loss makes no spells, even if the chosen model calls it bad.
+troubled_week 3 100 0 0 | "$PROGRAM" > report
+expect_row '$1 == "Labeled" && 95 <= $2 && $2 <= 110'
+
+# Nor does regular loss, but for the log's last probe, which may be the start of one.
+awk 'BEGIN { for (n = 1; n <= 86400; n++) print n, (n % 10 ? "ok" : "lost") }' | "$PROGRAM" > report
+expect_row '$1 == "Labeled" && $2 == 1'
+expect_row '$1 == 86400 && /may be longer$/'
