@@ -86,6 +86,13 @@ pub fn of(lines: [Probe], lesson: Lesson) -> Findings {
   // A spell was seen to begin or end just if the log has a line for the probe beside it.
   claim every spell in result.spells { spells.has_true_ends(spell, lines) }
 
+  // Whatever the model, no spell is known to be both under three probes and shorter than a dropout.
+  claim every spell in result.spells {
+    if spell.is_start_seen and spell.is_end_seen {
+      spell.last - spell.first + 1 >= min(3, lesson.dropout)
+    }
+  }
+
   merged = probes.merge(lines)
   counts = count_merged(lines, merged)
   prove if lines.all(line => not line.is_lost) {
