@@ -39,6 +39,9 @@
     20 points of them.
 14. An outage that's logged only between stretches of time off doesn't stretch or thin out the bursts
     that were seen elsewhere. Where it has no state of its own, see the open question.
+15. A stretch of bad probes that's both under three probes long and shorter than `--dropout` isn't a
+    spell, unless it "may be longer". Leaving it out changes no count of probes, losses or
+    interruptions, and no lesson's chance.
 
 ## Other rules
 - A number with no line is time off.
@@ -59,8 +62,6 @@
 - If a log has a bad line and also restarts, the bad line is the one that's named.
 - An outage is one interruption, however long it lasts. Time off never joins two runs of loss.
 - "Seen in this log" lays whole lessons end to end in each stretch that the logger was on.
-- Loss at regular intervals gets no model of its own. It can beat independent loss too, and its
-  spells are then one probe long.
 - An `--interval` well under a millisecond may be slow.
 - A state's mean stay is given even if only other states' spells were seen to begin or end.
 - Bad lines and restarts are refused in hours that are left out too. They're named before a clock

@@ -149,8 +149,11 @@ overlap or leave gaps, so they needn't add up to those of "Seen in this log".
   time off is around it. If it has to share a state with short bursts, it makes them look longer.
 - It chooses the model with the lowest BIC, which charges ln(probes) for each parameter.
 - It labels a probe bad if, given the whole log, the link was more likely than not in a bad state.
-- The typical length and rate of bad spells come from the model. So they include spells too short to
-  pick out, and there are often fewer labels than that rate implies.
+- A stretch of bad probes isn't a spell if it's both under three probes long and shorter than
+  `--dropout`, unless it "may be longer". It counts for nothing in "Labeled", the lists, `--join`, the
+  hourly spells or what's `unknown`. Its losses still count.
+- "Typical length" and "How often" come from the model. So they include such short stretches, and
+  others too faint to pick out, and there are often far fewer labeled spells than that rate implies.
 - A labeled spell was seen to begin if the probe just before it was logged, and to end if the one
   just after it was. If there are labeled spells and none was seen to do either, the model's times
   would only reflect how long the logger was off. So "Typical length", "How often" and each "Mean
@@ -164,8 +167,8 @@ overlap or leave gaps, so they needn't add up to those of "Seen in this log".
   this log", which uses no model.
 - An outage is one interruption, however long it lasts, so a link that's down for most of a day may
   be interrupted just "once every 24 h". When outages are long, the chance is the better guide.
-- Loss at regular intervals, such as at satellite handovers, has no model of its own, and its spells
-  can mislead. If every tenth probe is lost, every second one may be labeled as a spell.
+- Loss at regular intervals, such as at satellite handovers, has no model of its own. A bursty one
+  may be chosen for it, and its "Typical length" and "How often" can then mislead.
 
 ## What's proved, and what isn't
 The proofs cover how probes are counted, and the rules for choosing a model and listing spells.
@@ -201,10 +204,16 @@ The rest of each rule is proved, unless it says otherwise.
   listed first. Listing two states before three is only tested. A better model may exist.
 - The "Estimate" row comes from the chosen model. Its rate reads "all the time" if every probe was
   lost.
+- The lessons section ends with a warning, unless "Seen in this log" has at least ten whole lessons
+  and the estimate is within 20 points of them, give or take rounding error. Counting those lessons,
+  which warning is given, and that none is given needlessly are only tested.
 
 **Spells**
-- Before joining, a probe is in a labeled spell just if the chosen model's chance that it was bad is
-  over a half. Which states count as bad is only tested.
+- A probe is labeled bad just if the chosen model's chance that it was bad is over a half. Which
+  states count as bad is only tested.
+- Before joining, the spells are just the stretches of bad probes that are at least three probes or a
+  dropout long, or may be longer. Leaving out the others changes no model, and no count of probes,
+  losses, lessons or interruptions.
 - Spells, joined or not, never include time off, overlap or touch, and each has the right count of
   losses.
 - A spell was seen to begin or end just if the probe beside it was logged and kept.

@@ -73,7 +73,10 @@ pub fn of(lines: [Probe], lesson: Lesson) -> Findings {
     result.fits,
     fit.each_size(likelihood.plan(runs.of(once_each)), result.counts.loss()),
   )
-  claim result.spells == spells.label(result.fits[result.chosen].link, once_each)
+  claim result.spells == spells.without_blips(
+    spells.label(result.fits[result.chosen].link, once_each),
+    lesson.dropout,
+  )
   claim spells.are_apart(result.spells)
   claim result.lesson == lesson and result.record == lesson.record_in(runs.of(once_each))
 
@@ -102,7 +105,13 @@ pub fn of(lines: [Probe], lesson: Lesson) -> Findings {
   log = runs.of(merged)
   fits = fit.each_size(likelihood.plan(log), counts.loss())
   chosen = choice.best(fits, counts.probes)
-  labeled = spells.label(fits[chosen].link, merged)
+  stretches = spells.label(fits[chosen].link, merged)
+  prove every stretch in stretches, number in stretch.first..=stretch.last {
+    any line in lines { line.number == number }
+  }
+
+  prove every stretch in stretches { spells.has_true_ends(stretch, lines) }
+  labeled = spells.without_blips(stretches, lesson.dropout)
   Findings { counts, fits, chosen, spells: labeled, lesson, record: lesson.record_in(log) }
 }
 

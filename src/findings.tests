@@ -175,8 +175,8 @@ test "the spells are labeled by the model that's chosen" {
   log = samples.log_of(truth, 10_000, 4)
   found = of(log, short_lesson)
   expect found.chosen == chosen
-  expect found.spells == spells.label(found.fits[chosen].link, log)
-  expect found.spells != spells.label(found.fits[other].link, log)
+  expect found.spells == spells.without_blips(spells.label(found.fits[chosen].link, log), 3)
+  expect found.spells != spells.without_blips(spells.label(found.fits[other].link, log), 3)
 }
 
 // A stretch of probes that all had the same result, and may overlap another.

@@ -1488,7 +1488,7 @@ test "a stretch that's too short for a spell only adds losses to its hour" with 
 }
 
 test "a stretch that's too short for a spell doesn't time the others" with scenarios {
-  log = session(1, 60, n => 30 <= n <= 31) + session(1001, 1030, _ => true)
+  log = session(1, 200, n => 10 <= n % 20 <= 11) + session(1001, 1008, _ => true)
   with_tool(() => {
     expect run_command("--dropout 2s", input: log).stdout.count("unknown") == 0
     expect run_command("--dropout 3s", input: log).stdout.count("unknown") == 5

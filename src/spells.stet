@@ -111,6 +111,20 @@ pub fn label(link: Model, probes: [Probe]) -> List<Spell> {
   spells
 }
 
+// A model may call each stray loss bad. So a stretch isn't a spell if it's known to have been under
+// three probes long, and shorter than a dropout.
+pub fn without_blips(stretches: [Spell], dropout: Int) -> List<Spell> {
+  claim result == stretches.filter(stretch => {
+    length = stretch.last - stretch.first + 1
+    not (length < 3 and length < dropout and stretch.is_start_seen and stretch.is_end_seen)
+  })
+
+  claim every spell in result { stretches.has(spell) }
+  claim if are_apart(stretches) { are_apart(result) }
+
+  stretches.filter(stretch => stretch.length() >= min(3, dropout) or stretch.is_cut_short())
+}
+
 // The chance that each probe found a bad state, given the whole log (the forward-backward method).
 fn bad_chances(link: Model, probes: [Probe]) -> List<F64> {
   answered = link.step(:answered)
