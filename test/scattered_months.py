@@ -1,0 +1,36 @@
+#!/usr/bin/env python3
+"""Times the built program, $PROGRAM, on months of scattered loss.
+
+Each has to take under 10 s on four cores. This goes by processor time, so that it doesn't depend on
+how many cores are free, and counts on only three of the four being kept busy.
+"""
+import os
+import random
+import re
+import subprocess
+import sys
+
+MAX_SECONDS = 3 * 10
+
+# The share of probes that are lost, and of lines that are missing.
+MONTHS = [(0.3, 0), (0.1, 0.5)]
+
+
+def seconds_used():
+    return os.times().children_user + os.times().children_system
+
+
+faults = []
+for loss, missing in MONTHS:
+    rng = random.Random(1)
+    logged = (n for n in range(2592000) if rng.random() >= missing)
+    text = "".join(f"{n} {'lost' if rng.random() < loss else 'ok'}\n" for n in logged)
+    before = seconds_used()
+    report = subprocess.check_output(os.environ["PROGRAM"], input=text, text=True)
+    seconds = seconds_used() - before
+    if seconds > MAX_SECONDS:
+        faults.append(f"{loss:.0%} lost, {missing:.0%} missing: took {seconds:.0f} s")
+    if not re.search(r"independent loss .* chosen", report):
+        faults.append(f"{loss:.0%} lost, {missing:.0%} missing: got a bursty model")
+
+sys.exit("\n".join(faults) or None)
