@@ -13,7 +13,7 @@ import sys
 MAX_SECONDS = 3 * 10
 
 # The share of probes that are lost, and of lines that are missing.
-MONTHS = [(0.3, 0), (0.1, 0.5)]
+MONTHS = [(0.3, 0), (0.1, 0.5), (0.5, 1 / 3), (0.9, 0.1), (0.3, 0.9)]
 
 
 def seconds_used():
