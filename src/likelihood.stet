@@ -1,10 +1,11 @@
 // Works out how likely a model makes a log.
 //
 // That chance is a product of the model's step matrices, one for each probe number. A fit needs it
-// thousands of times, so the product is planned once. A run is a power, made by squaring, the runs
-// are multiplied in pairs, and a product that comes up again is only made once. So the work grows
-// with the number of runs, and a year with the logger off costs next to nothing.
-import ./matrix { Matrix }
+// thousands of times, so the product is planned once. A run is a power, made by squaring, and runs
+// are multiplied in pairs for as long as the same pairs keep coming up, each being made only once.
+// The states' chances are then carried through the factors that are left. So the work grows with
+// the number of runs, and a year with the logger off costs next to nothing.
+import ./matrix { Matrix, Vector }
 import ./model { Model }
 import ./runs { Length, Outcome, Run }
 
@@ -14,7 +15,10 @@ const step_slots = Outcome.all.size
 
 data Product { left: Slot, right: Slot, is_all_off: Bool }
 
-pub type Plan { products: List<Product>, whole_log: Slot }
+// A product costs about as much as carrying the chances through this many factors.
+const factors_per_product = 8
+
+pub type Plan { products: List<Product>, factors: List<Slot> }
 
 type Planner { products: List<Product> = [], slots: Map<(Slot, Slot), Slot> = Map() }
 
@@ -44,16 +48,21 @@ pub fn plan(log: [Run]) -> Plan {
   var planner = Planner {}, factors = List<Slot>()
   for run in log { factors.push(planner.power(run.outcome, run.length)) }
 
-  while factors.size > 1 {
+  while is_worth_pairing(factors) {
     factors = factors.chunks(2).map(pair => {
       if pair is [left, right] { planner.product(left, right) } else { pair[0] }
     })
   }
 
   // The link was there long before the log began, so it starts in a typical state.
-  before = planner.power(:off, model.forever)
-  whole_log = if factors is [only] { planner.product(before, only) } else { before }
-  Plan { products: planner.products, whole_log }
+  factors.insert(0, planner.power(:off, model.forever))
+  Plan { products: planner.products, factors }
+}
+
+// Each pair saves a factor, and each different pair costs a product.
+fn is_worth_pairing(factors: [Slot]) -> Bool {
+  pairs = List.filled_by(factors.size / 2, at => (factors[2 * at], factors[2 * at + 1]))
+  Set.of(pairs).size * factors_per_product < pairs.size
 }
 
 // A product would soon underflow, so it's kept divided by `divisor`. The logarithm of that, and of
@@ -81,22 +90,60 @@ fn Plan.multiply(self, link: Model) -> List<Scaled> {
   slots
 }
 
-// The link has forgotten its first state, so any row would do.
-fn Scaled.log_chance(self) -> F64 { @log_scale + @matrix.rows[0].sum().ln() }
+// Carries the states' chances through the factors, and returns the log-likelihood. `visit` is given
+// them before each factor, in proportion.
+fn Plan.carry(self, slots: [Scaled], visit: fn(Vector)) -> F64 {
+  // The link forgets its first state, so any would do.
+  var chances = [1.0, 0.0, 0.0], log_scale = 0.0
+  for batch in @factors.chunks(1024) {
+    // Adding each factor straight to a large total would gather too much rounding error.
+    var subtotal = 0.0
+    for factor in batch {
+      visit(chances)
+      chances = slots[factor].matrix.forward(chances)
+      subtotal += slots[factor].log_scale + rescale(edit chances)
+    }
+
+    log_scale += subtotal
+  }
+
+  log_scale + chances.sum().ln()
+}
+
+// Normalizes a vector that's getting small enough to underflow. Returns the divisor's logarithm.
+fn rescale(edit vector: Vector) -> F64 {
+  total = vector.sum()
+  if total > 1e-30 { return 0.0 }
+
+  vector = matrix.normalized(vector)
+  total.ln()
+}
 
 // The natural logarithm of the log's chance, which the model has to make more than zero.
-pub fn Plan.log_likelihood(self, link: Model) -> F64 { @multiply(link)[@whole_log].log_chance() }
+pub fn Plan.log_likelihood(self, link: Model) -> F64 {
+  @carry(@multiply(link), _ => {})
+}
 
 // The log-likelihood, and for each outcome, its derivative by each entry of that outcome's step.
 // The derivatives hold for any change that leaves each state's moves adding up to 1.
 pub data Slopes { log_likelihood: F64, by_step: List<Matrix> }
 
-// Applies the chain rule to the products, from last to first.
+// Applies the chain rule to the factors and then the products, from last to first.
 pub fn Plan.slopes(self, link: Model) -> Slopes {
   slots = @multiply(link)
-  whole = slots[@whole_log]
-  var slopes = List.filled(slots.size, matrix.zero())
-  slopes[@whole_log].rows[0] = [1.0 / whole.matrix.rows[0].sum(); matrix.size]
+  var before = List<Vector>()
+  before.reserve(@factors.size)
+  log_likelihood = @carry(slots, chances => before.push(chances))
+
+  // `rest` is how likely each state makes the rest of the log, in proportion.
+  var slopes = List.filled(slots.size, matrix.zero()), rest = [1.0; matrix.size]
+  for at, factor in reverse @factors {
+    after = rest
+    rest = slots[factor].matrix.backward(after)
+    weights = matrix.scaled(before[at], 1.0 / matrix.dot(before[at], rest))
+    slopes[factor].add(matrix.outer(weights, after))
+    _ = rescale(edit rest)
+  }
 
   for at, product in reverse @products {
     made = slots[step_slots + at]
@@ -115,5 +162,5 @@ pub fn Plan.slopes(self, link: Model) -> Slopes {
     slopes[product.right].add(slots[product.left].matrix.transposed().times(slope))
   }
 
-  Slopes { log_likelihood: whole.log_chance(), by_step: slopes[..step_slots] }
+  Slopes { log_likelihood, by_step: slopes[..step_slots] }
 }

@@ -1,3 +1,4 @@
+import random
 import ./model { State }
 import ./samples
 
@@ -28,6 +29,24 @@ test "a long log's chance is what one probe at a time gives" (seed: Int, log: Li
 
   planned = plan(log.map(((outcome, more)) => Run { outcome, length: Int(more) + 1 }))
   expect planned.log_likelihood(link).is_near(expected, 1e-7)
+}
+
+// The drawn logs above are too short to have their runs paired.
+test "a log of many scattered runs has the chance that one probe at a time gives" {
+  seed = each(0..8)
+  var rng = random.new(seed)
+  outcomes = List.filled_by(50_000, _ => Outcome.all[rng.below(3)])
+  link = samples.random_model(seed)
+  var chances = link.shares(), expected = 0.0
+  for outcome in outcomes {
+    chances = link.step(outcome).forward(chances)
+    expected += chances.sum().ln()
+    chances = matrix.normalized(chances)
+  }
+
+  log = runs.of(samples.probes_of(outcomes))
+  expect 1024 < plan(log).factors.size < log.size
+  expect plan(log).log_likelihood(link).is_near(expected, 1e-6)
 }
 
 test "a long time off is no evidence, and makes the two sides independent" (seed: Int) {

@@ -20,6 +20,13 @@ pub fn scaled(vector: Vector, factor: F64) -> Vector {
   out
 }
 
+// Entry (i, j) is a[i] times b[j].
+pub fn outer(a: Vector, b: Vector) -> Matrix {
+  var out = zero()
+  for i in 0..size { out.rows[i] = scaled(b, a[i]) }
+  out
+}
+
 // Scales the entries to add up to 1, unless they're all zero.
 pub fn normalized(vector: Vector) -> Vector {
   total = vector.sum()
