@@ -29,7 +29,7 @@
 9. The hourly probes, losses, spells and interruptions add up to the report's own totals for the
    kept probes. With `--join`, both count the spells after joining.
 10. `--join` and the clock's options cost nothing unless they're given. With them, a month's log
-    takes a few seconds at most.
+    takes under 10 s on four cores, even if its loss is heavy and scattered.
 11. Two labeled spells in a row are joined just if there's at most `--join` between them, and all of
     it was logged and kept, so never across time off. Every spell that's labeled without `--join`
     lies inside just one spell with it.

@@ -39,8 +39,9 @@ With no file, or `-`, it reads standard input. It exits with 1 for a bad line, r
 no probes in the log or its chosen hours, with 2 for a bad option or a file that can't be read, and
 with 3 if it can't write the report.
 
-On four cores, a month of probes at one a second typically takes a few seconds, and a year about half
-a minute and 1.5 GB. Time also grows with the probes in a lesson, and memory with those in a dropout,
+On four cores, a month of probes at one a second typically takes about a second, and a year under
+half a minute and 1.5 GB. Heavy, scattered loss takes longer: 3 to 7 s was measured for a month, and
+42 s for a year. Time also grows with the probes in a lesson, and memory with those in a dropout,
 which only matters if `--interval` is well under a millisecond.
 
 ### Warnings
@@ -174,7 +175,7 @@ overlap or leave gaps, so they needn't add up to those of "Seen in this log".
 The proofs cover how probes are counted, and the rules for choosing a model and listing spells.
 **They don't show that an estimate is right.** The fitting, and the arithmetic behind every
 likelihood, chance, rate and typical length, are only tested. So is the rule that time off adds
-nothing to a model's loss. [REVIEWS.md](REVIEWS.md) has logs on which the estimate is far out.
+nothing to a model's loss. "Warnings", above, says when the estimate can be far out.
 
 These are also only tested, for all of the rules below:
 - reading the options, and passing the right ones to each step;
@@ -244,6 +245,8 @@ How the rest is tested:
   the row "Seen in this log".
 - The fit recovers simulated links. It climbs from several starting points, and may still miss the
   best model. Its long-run loss is compared with the log's, on logs whose losses touch time off.
+- On drawn weeks with dropouts, a shower and an outage, the fit has to be as likely as a model that's
+  counted from the true states. Bursts have to keep their stays when a long outage is added.
 - Drawn logs are run through the command, and its refusals are compared with a plain version of the
   rule on restarts. Stretching the time off changes no time that's given for unseen outages.
 - The chosen hours and the hourly counts are compared with plain versions, on drawn ranges and logs.
@@ -255,4 +258,5 @@ How the rest is tested:
 
 Checked on every run: no BIC is NaN.
 
-[NOTES.md](NOTES.md) has the open questions, and the smaller rules.
+[NOTES.md](NOTES.md) has the open questions, and the smaller rules. [REVIEWS.md](REVIEWS.md) has
+reviews of earlier versions.
