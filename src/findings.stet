@@ -98,10 +98,6 @@ pub fn of(lines: [Probe], lesson: Lesson) -> Findings {
 
   merged = probes.merge(lines)
   counts = count_merged(lines, merged)
-  prove if lines.all(line => not line.is_lost) {
-    every number in numbers_in(lines) { says_answered(lines, number) }
-  }
-
   log = runs.of(merged)
   fits = fit.each_size(likelihood.plan(log), counts.loss())
   chosen = choice.best(fits, counts.probes)
@@ -127,8 +123,13 @@ fn count_merged(lines: [Probe], merged: [Probe]) -> Counts {
   require not lines.is_empty()
   proved require probes.is_merge_of(merged, lines)
   claim are_counts_of(result, lines)
+  claim if lines.all(line => not line.is_lost) { result.lost == 0 }
 
   proof probes.merge_counts_each_once(merged, lines)
+  prove if lines.all(line => not line.is_lost) {
+    every number in numbers_in(lines) { says_answered(lines, number) }
+  }
+
   Counts {
     first: merged[0].number,
     last: merged[merged.size - 1].number,
