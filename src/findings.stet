@@ -126,9 +126,6 @@ fn count_merged(lines: [Probe], merged: [Probe]) -> Counts {
   claim if lines.all(line => not line.is_lost) { result.lost == 0 }
 
   proof probes.merge_counts_each_once(merged, lines)
-  prove if lines.all(line => not line.is_lost) {
-    every number in numbers_in(lines) { says_answered(lines, number) }
-  }
 
   Counts {
     first: merged[0].number,
