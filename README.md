@@ -148,6 +148,9 @@ overlap or leave gaps, so they needn't add up to those of "Seen in this log".
   did, and they only differ in how that loss bunches.
 - An outage that has a state of its own leaves the other states' stays as they were, however much
   time off is around it. If it has to share a state with short bursts, it makes them look longer.
+  That happens if the link already needs three states, or if the BIC prefers two, as it may with only
+  a few hours of bursts, a brief outage, or bursts that lose every probe. Ten dead minutes a day for
+  a week take a stormy week's bursts from 5 s to 9.9 s.
 - It chooses the model with the lowest BIC, which charges ln(probes) for each parameter.
 - It labels a probe bad if, given the whole log, the link was more likely than not in a bad state.
 - A stretch of bad probes isn't a spell if it's both under three probes long and shorter than
@@ -258,5 +261,5 @@ How the rest is tested:
 
 Checked on every run: no BIC is NaN.
 
-[NOTES.md](NOTES.md) has the open questions, and the smaller rules. [REVIEWS.md](REVIEWS.md) has
+[NOTES.md](NOTES.md) has the rules that must always hold, and the smaller ones. [REVIEWS.md](REVIEWS.md) has
 reviews of earlier versions.
