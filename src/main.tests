@@ -9,6 +9,17 @@ fn with_tool(scene: fn()) {
   scenarios.run(main, autostart: false, files: [("log", untidy_log)], scene)
 }
 
+fn line(number: Int, is_lost: Bool) -> Text { "{number} {if is_lost { "lost" } else { "ok" }}\n" }
+
+// The lines for these probe numbers.
+fn session(first: Int, last: Int, is_lost: fn(Int) -> Bool) -> Text {
+  List.filled_by(last - first + 1, at => line(first + at, is_lost(first + at))).join("")
+}
+
+// Ten minutes in which 12 probes are lost, either all together or far apart.
+fn bunched_log() -> Text { session(0, 599, n => 100 <= n < 112) }
+fn scattered_log() -> Text { session(0, 599, n => n % 50 == 7) }
+
 test "repeats, late replies and time off aren't counted as probes or as loss" with scenarios {
   expected = """
     Log
@@ -28,16 +39,8 @@ test "repeats, late replies and time off aren't counted as probes or as loss" wi
   })
 }
 
-// Ten minutes in which 12 probes are lost, either all together or far apart.
-fn log_losing(is_lost: fn(Int) -> Bool) -> Text {
-  List.filled_by(600, n => "{n} {if is_lost(n) { "lost" } else { "ok" }}\n").join("")
-}
-
-fn bunched_log() -> Text { log_losing(n => 100 <= n < 112) }
-fn scattered_log() -> Text { log_losing(n => n % 50 == 7) }
-
 fn chosen_row(report: Str) -> Text {
-  report.lines().filter(line => line.ends_with("chosen")).join("\n")
+  report.lines().filter(row => row.ends_with("chosen")).join("\n")
 }
 
 test "the same loss gets a different model when it's bunched" with scenarios {
@@ -79,9 +82,7 @@ test "losses just after the logger starts aren't stretched into its time off" wi
   // The logger runs for half an hour a day, and loses 9 probes each time, while the modem starts.
   var log = ""
   for day in 0..5 {
-    for n in 0..1800 {
-      log.add("{86_400 * day + n} {if n < 9 { "lost" } else { "ok" }}\n")
-    }
+    log.add(session(86_400 * day, 86_400 * day + 1799, n => n % 86_400 < 9))
   }
 
   with_tool(() => {
@@ -90,17 +91,10 @@ test "losses just after the logger starts aren't stretched into its time off" wi
     expect text.contains("  bad    >99.99%          0.50% ")
 
     // No spell's beginning was seen, so the model may make them a little longer than their labels.
-    length = text.lines().first_where(line => line.starts_with("  Typical length")) else ""
+    length = text.lines().first_where(row => row.starts_with("  Typical length")) else ""
     expect length.ends_with(" s on average")
     expect length.words().get(2)?.to_float() is some(seconds) and 9.0 <= seconds <= 11.0
   })
-}
-
-// The lines for these probe numbers.
-fn session(first: Int, last: Int, is_lost: fn(Int) -> Bool) -> Text {
-  var log = ""
-  for n in first..=last { log.add("{n} {if is_lost(n) { "lost" } else { "ok" }}\n") }
-  log
 }
 
 test "an outage that nobody saw begin or end has no length or rate" with scenarios {
@@ -175,7 +169,7 @@ test "a spell that was only seen to end is still timed" with scenarios {
 
 test "only the ten longest spells are listed, unless all are asked for" with scenarios {
   // These twelve bursts last from 3 to 14 probes.
-  log = log_losing(n => 10 <= n % 50 < 13 + n / 50)
+  log = session(0, 599, n => 10 <= n % 50 < 13 + n / 50)
   with_tool(() => {
     short_list = run_command("", input: log).stdout
     full_list = run_command("--all-spells", input: log).stdout
@@ -239,8 +233,9 @@ test "bunched loss is set beside independent loss, and a short log gets a warnin
 
 test "a dead link and a perfect one each get a sensible estimate" with scenarios {
   with_tool(() => {
-    expect run_command("", input: log_losing(_ => true)).stdout.contains("all the time      <0.01%")
-    expect run_command("", input: log_losing(_ => false)).stdout
+    expect run_command("", input: session(0, 599, _ => true)).stdout
+      .contains("all the time      <0.01%")
+    expect run_command("", input: session(0, 599, _ => false)).stdout
       .contains("less than once a year  >99.99%")
   })
 }
@@ -272,10 +267,7 @@ test "a bad line stops the run, wherever it is" with scenarios {
 
 test "a log whose numbering restarts is refused" with scenarios {
   // A probe goes out each minute. Five of the first 20 are lost, and then the numbers start again.
-  var log = ""
-  for n in 1..=20 { log.add("{n} {if 5 <= n <= 9 { "lost" } else { "ok" }}\n") }
-  for n in 1..=20 { log.add("{n} ok\n") }
-
+  log = session(1, 20, n => 5 <= n <= 9) + session(1, 20, _ => false)
   with_tool(() => {
     expect run_command("--interval 1m --dropout 1m", input: log) == CommandResult {
       exit_code: 1,
@@ -331,7 +323,7 @@ type FewNumbers = Int where 0 <= it < 6
 fn log_of(entries: [(FewNumbers, Bool)?]) -> Text {
   entries
     .map(entry => match entry {
-      some((number, is_lost)) => "{number} {if is_lost { "lost" } else { "ok" }}\n"
+      some((number, is_lost)) => line(number, is_lost)
       none => "# a comment\n"
     })
     .join("")
@@ -374,10 +366,7 @@ test "a logger that keeps restarting is refused, or is told its true loss" (
   // Each session has 20 probes, a minute apart, and its first three may be lost.
   var log = "", lost = 0
   for losses in sessions {
-    for n in 0..20 {
-      log.add("{n} {if n < 3 and losses[n] { "lost" } else { "ok" }}\n")
-    }
-
+    log.add(session(0, 19, n => n < 3 and losses[n]))
     lost += losses.count(is_lost => is_lost)
   }
 
@@ -717,11 +706,6 @@ test "a spell and an interruption count in the hour of their first probe" with s
   })
 }
 
-// Probes 1 to `last`, of which just those in these ranges are lost.
-fn log_with_outages(last: Int, outages: [(Int, Int)]) -> Text {
-  session(1, last, n => outages.any(((from, to)) => from <= n <= to))
-}
-
 test "spells are joined one after another, across at most the time that's given" with scenarios {
   expected = """
     Log
@@ -763,7 +747,7 @@ test "spells are joined one after another, across at most the time that's given"
     """
 
   options = "--lesson 20s --join 5s"
-  log = log_with_outages(120, [(14, 20), (26, 31), (34, 40), (47, 53), (90, 97)])
+  log = session(1, 120, n => n is 14..=20 | 26..=31 | 34..=40 | 47..=53 | 90..=97)
   with_tool(() => {
     expect run_command(options, input: log) == CommandResult { exit_code: 0, stdout: expected }
   })
@@ -810,7 +794,7 @@ test "the time to join across is rounded up to whole probes" with scenarios {
     """
 
   options = "--interval 2s --lesson 40s --dropout 6s --join 5s"
-  log = log_with_outages(100, [(11, 18), (22, 29), (34, 41), (75, 82)])
+  log = session(1, 100, n => n is 11..=18 | 22..=29 | 34..=41 | 75..=82)
   with_tool(() => {
     expect run_command(options, input: log) == CommandResult { exit_code: 0, stdout: expected }
   })
@@ -904,7 +888,7 @@ test "a joined spell that fills the log may be longer, but its parts are still t
     """
 
   options = "--lesson 20s --join 60m"
-  log = log_with_outages(60, [(1, 9), (26, 33), (52, 60)])
+  log = session(1, 60, n => n is 1..=9 | 26..=33 | 52..=60)
   with_tool(() => {
     expect run_command(options, input: log) == CommandResult { exit_code: 0, stdout: expected }
   })
@@ -950,7 +934,7 @@ test "nothing is said of joining if no spells were joined" with scenarios {
     """
 
   options = "--lesson 20s --join 30s"
-  log = log_with_outages(80, [(11, 18), (51, 58)])
+  log = session(1, 80, n => n is 11..=18 | 51..=58)
   with_tool(() => {
     expect run_command(options, input: log) == CommandResult { exit_code: 0, stdout: expected }
   })
@@ -958,22 +942,11 @@ test "nothing is said of joining if no spells were joined" with scenarios {
 
 // Eleven outages that are far apart, and then three shorter ones that are close together.
 fn flapping_log() -> Text {
-  log_with_outages(400, [
-    (11, 18),
-    (41, 49),
-    (71, 77),
-    (101, 110),
-    (131, 138),
-    (161, 167),
-    (191, 199),
-    (221, 231),
-    (251, 257),
-    (281, 288),
-    (311, 322),
-    (351, 355),
-    (360, 364),
-    (369, 373),
-  ])
+  session(1, 400, n => {
+    n is 11..=18 | 41..=49 | 71..=77 | 101..=110 | 131..=138 | 161..=167
+      or n is 191..=199 | 221..=231 | 251..=257 | 281..=288 | 311..=322
+      or n is 351..=355 | 360..=364 | 369..=373
+  })
 }
 
 test "the ten longest spells are picked after joining" with scenarios {
@@ -1077,7 +1050,7 @@ test "a joined spell counts once, in the hour of its first probe" with scenarios
 
   options =
     "--interval 1m --lesson 30m --dropout 3m --clock 1=2027-02-01T09:00 " + "--by-hour --join 10m"
-  log = log_with_outages(180, [(48, 55), (63, 70), (140, 148)])
+  log = session(1, 180, n => n is 48..=55 | 63..=70 | 140..=148)
   with_tool(() => {
     expect run_command(options, input: log) == CommandResult { exit_code: 0, stdout: expected }
   })
@@ -1114,7 +1087,7 @@ fn listed_spells(report: Str) -> List<(Int, Int)> {
 
 test "spells aren't joined across time off, or hours that are left out" with scenarios {
   with_tool(() => {
-    log = log_with_outages(80, [(11, 18), (31, 38), (51, 58)]).replace("\n45 ok\n", "\n")
+    log = session(1, 80, n => n is 11..=18 | 31..=38 | 51..=58).replace("\n45 ok\n", "\n")
     expect listed_spells(run_command("--join 60m", input: log).stdout) == [(11, 38), (51, 58)]
 
     // Only Friday morning's two spells have nothing but kept probes between them.
@@ -1148,9 +1121,7 @@ test "joining loses no spell, labels no time off, and changes no other figure" (
     List.filled(if is_long { 12 } else { 5 }, outcome)
   })
 
-  log = samples.probes_of(outcomes)
-    .map(probe => session(probe.number, probe.number, _ => probe.is_lost))
-    .join("")
+  log = samples.probes_of(outcomes).map(probe => line(probe.number, probe.is_lost)).join("")
   with_tool(() => {
     plain = run_command("--lesson 20s --all-spells", input: log).stdout
     joined = run_command("--lesson 20s --all-spells --join 12s", input: log).stdout
@@ -1326,8 +1297,9 @@ test "one missing line can leave too few whole lessons" with scenarios {
 
 // Five outages of three probes or more, and five shorter ones, the last of which ends the log.
 fn ragged_log() -> Text {
-  long: List<(Int, Int)> = [(43, 49), (54, 59), (62, 69), (78, 83), (99, 101)]
-  log_with_outages(120, long + [(39, 39), (74, 75), (91, 91), (94, 95), (120, 120)])
+  session(1, 120, n => {
+    n is 43..=49 | 54..=59 | 62..=69 | 78..=83 | 99..=101 or n is 39 | 74 | 75 | 91 | 94 | 95 | 120
+  })
 }
 
 test "a stretch of under three probes isn't a spell, unless it may be longer" with scenarios {
