@@ -3,11 +3,26 @@ import server/scenarios { CommandResult, run_command }
 import ./runs { Outcome }
 import ./samples
 
-const untidy_log = "# Monday\n2 ok\n1 ok\r\n3 lost\n2 ok\n\n4 lost\n3 ok\n605 ok"
+with scenarios
 
-fn with_tool(scene: fn()) {
-  scenarios.run(main, autostart: false, files: [("log", untidy_log)], scene)
+// Runs the command, with `log` as its standard input.
+fn run(options: Str, log: Str, files: [(Str, [u8])] = []) -> CommandResult {
+  var outcome: CommandResult? = none
+  scenarios.run(main, autostart: false, files: files, () => {
+    outcome = run_command(options, input: log)
+  })
+
+  outcome else panic("the scene has run")
 }
+
+// The same for a command that has to succeed.
+fn report_of(options: Str, log: Str) -> Text {
+  outcome = run(options, log)
+  expect outcome.exit_code == 0 and outcome.stderr == ""
+  outcome.stdout
+}
+
+const untidy_log = "# Monday\n2 ok\n1 ok\r\n3 lost\n2 ok\n\n4 lost\n3 ok\n605 ok"
 
 fn line(number: Int, is_lost: Bool) -> Text { "{number} {if is_lost { "lost" } else { "ok" }}\n" }
 
@@ -20,7 +35,7 @@ fn session(first: Int, last: Int, is_lost: fn(Int) -> Bool) -> Text {
 fn bunched_log() -> Text { session(0, 599, n => 100 <= n < 112) }
 fn scattered_log() -> Text { session(0, 599, n => n % 50 == 7) }
 
-test "repeats, late replies and time off aren't counted as probes or as loss" with scenarios {
+test "repeats, late replies and time off aren't counted as probes or as loss" {
   expected = """
     Log
       Probes        5, numbered 1 to 605 (5 s)
@@ -31,28 +46,26 @@ test "repeats, late replies and time off aren't counted as probes or as loss" wi
 
     """
 
-  with_tool(() => {
-    expect run_command("log").stdout.starts_with(expected)
-    expect run_command("", input: untidy_log) == run_command("log")
-    expect run_command("-", input: untidy_log) == run_command("log")
-    expect run_command("log --interval 1m").stdout.contains("Logger off    10 h\n")
-  })
+  expect report_of("", untidy_log).starts_with(expected)
+  expect report_of("--interval 1m", untidy_log).contains("Logger off    10 h\n")
+}
+
+test "a log gives the same report from a file as from standard input" {
+  expect run("log", "", files: [("log", untidy_log)]) == run(each("", "-"), untidy_log)
 }
 
 fn chosen_row(report: Str) -> Text {
   report.lines().filter(row => row.ends_with("chosen")).join("\n")
 }
 
-test "the same loss gets a different model when it's bunched" with scenarios {
-  with_tool(() => {
-    // 12 ln 0.02 + 588 ln 0.98 is -58.8, and twice that with a penalty of ln 600 is 124.0.
-    expect chosen_row(run_command("", input: scattered_log()).stdout)
-      == "  independent loss           1           -58.8  124.0  chosen"
-    expect chosen_row(run_command("", input: bunched_log()).stdout).starts_with("  2 hidden states")
-  })
+test "the same loss gets a different model when it's bunched" {
+  // 12 ln 0.02 + 588 ln 0.98 is -58.8, and twice that with a penalty of ln 600 is 124.0.
+  expect chosen_row(report_of("", scattered_log()))
+    == "  independent loss           1           -58.8  124.0  chosen"
+  expect chosen_row(report_of("", bunched_log())).starts_with("  2 hidden states")
 }
 
-test "a burst is labeled, and scattered loss isn't" with scenarios {
+test "a burst is labeled, and scattered loss isn't" {
   spells = """
     Likely bad spells
       First  Last  Length      Lost
@@ -60,13 +73,11 @@ test "a burst is labeled, and scattered loss isn't" with scenarios {
 
     """
 
-  with_tool(() => {
-    expect run_command("", input: bunched_log()).stdout.contains(spells)
-    expect run_command("", input: scattered_log()).stdout.contains("Bad spells\n  None")
-  })
+  expect report_of("", bunched_log()).contains(spells)
+  expect report_of("", scattered_log()).contains("Bad spells\n  None")
 }
 
-test "time off in a burst isn't labeled" with scenarios {
+test "time off in a burst isn't labeled" {
   spells = """
       First  Last  Length    Lost
         100   103     4 s  4 of 4  may be longer
@@ -75,29 +86,27 @@ test "time off in a burst isn't labeled" with scenarios {
     """
 
   log = bunched_log().replace("104 lost\n105 lost\n", "")
-  with_tool(() => { expect run_command("", input: log).stdout.contains(spells) })
+  expect report_of("", log).contains(spells)
 }
 
-test "losses just after the logger starts aren't stretched into its time off" with scenarios {
+test "losses just after the logger starts aren't stretched into its time off" {
   // The logger runs for half an hour a day, and loses 9 probes each time, while the modem starts.
   var log = ""
   for day in 0..5 {
     log.add(session(86_400 * day, 86_400 * day + 1799, n => n % 86_400 < 9))
   }
 
-  with_tool(() => {
-    text = run_command("", input: log).stdout
-    expect text.contains("  Lost          45 (0.50%)\n")
-    expect text.contains("  bad    >99.99%          0.50% ")
+  text = report_of("", log)
+  expect text.contains("  Lost          45 (0.50%)\n")
+  expect text.contains("  bad    >99.99%          0.50% ")
 
-    // No spell's beginning was seen, so the model may make them a little longer than their labels.
-    length = text.lines().first_where(row => row.starts_with("  Typical length")) else ""
-    expect length.ends_with(" s on average")
-    expect length.words().get(2)?.to_float() is some(seconds) and 9.0 <= seconds <= 11.0
-  })
+  // No spell's beginning was seen, so the model may make them a little longer than their labels.
+  length = text.lines().first_where(row => row.starts_with("  Typical length")) else ""
+  expect length.ends_with(" s on average")
+  expect length.words().get(2)?.to_float() is some(seconds) and 9.0 <= seconds <= 11.0
 }
 
-test "an outage that nobody saw begin or end has no length or rate" with scenarios {
+test "an outage that nobody saw begin or end has no length or rate" {
   expected = """
     Hidden states
       State     Loss  Share of time  Mean stay
@@ -123,12 +132,10 @@ test "an outage that nobody saw begin or end has no length or rate" with scenari
     """
 
   log = session(1, 30, _ => false) + session(100_000_001, 100_000_030, _ => true)
-  with_tool(() => {
-    expect run_command("--lesson 10s", input: log).stdout.ends_with(expected)
-  })
+  expect report_of("--lesson 10s", log).ends_with(expected)
 }
 
-test "an unseen spell that had some replies keeps its rate of interruptions" with scenarios {
+test "an unseen spell that had some replies keeps its rate of interruptions" {
   answered = [1004, 1010, 1015, 1023, 1029, 1038]
   log = session(1, 40, _ => false) + session(1001, 1040, n => not answered.has(n))
   expected = """
@@ -141,14 +148,12 @@ test "an unseen spell that had some replies keeps its rate of interruptions" wit
 
     """
 
-  with_tool(() => {
-    text = run_command("--lesson 10s", input: log).stdout
-    expect text.contains(expected)
-    expect text.contains("  Estimate                  once every 21.6 s  50.67%\n")
-  })
+  text = report_of("--lesson 10s", log)
+  expect text.contains(expected)
+  expect text.contains("  Estimate                  once every 21.6 s  50.67%\n")
 }
 
-test "a spell that was only seen to end is still timed" with scenarios {
+test "a spell that was only seen to end is still timed" {
   log = session(1, 30, _ => false) + session(1001, 1045, n => n <= 1015)
   expected = """
       good    <0.01%         80.00%    111.6 s
@@ -160,28 +165,24 @@ test "a spell that was only seen to end is still timed" with scenarios {
 
     """
 
-  with_tool(() => {
-    text = run_command("--lesson 10s", input: log).stdout
-    expect text.contains(expected)
-    expect text.contains("  Estimate                  once every 2.5 min  76.80%\n")
-  })
+  text = report_of("--lesson 10s", log)
+  expect text.contains(expected)
+  expect text.contains("  Estimate                  once every 2.5 min  76.80%\n")
 }
 
-test "only the ten longest spells are listed, unless all are asked for" with scenarios {
+test "only the ten longest spells are listed, unless all are asked for" {
   // These twelve bursts last from 3 to 14 probes.
   log = session(0, 599, n => 10 <= n % 50 < 13 + n / 50)
-  with_tool(() => {
-    short_list = run_command("", input: log).stdout
-    full_list = run_command("--all-spells", input: log).stdout
-    expect short_list.contains("12 in this log")
-    for length in 3..=14 {
-      expect short_list.contains(" {length} of {length}\n") == (length > 4)
-      expect full_list.contains(" {length} of {length}\n")
-    }
-  })
+  short_list = report_of("", log)
+  full_list = report_of("--all-spells", log)
+  expect short_list.contains("12 in this log")
+  for length in 3..=14 {
+    expect short_list.contains(" {length} of {length}\n") == (length > 4)
+    expect full_list.contains(" {length} of {length}\n")
+  }
 }
 
-test "the lesson's figures follow the options" with scenarios {
+test "the lesson's figures follow the options" {
   // Ten probes all get through with a chance of 0.98^10. A loss follows a reply once in 51 probes.
   expected = """
     Lessons of 10 min, interrupted by 1 lost probe (60 s)
@@ -191,31 +192,26 @@ test "the lesson's figures follow the options" with scenarios {
 
     """
 
-  with_tool(() => {
-    expect run_command("--interval 1m --lesson 10m", input: scattered_log()).stdout
-      .ends_with(expected)
-  })
+  expect report_of("--interval 1m --lesson 10m", scattered_log()).ends_with(expected)
 }
 
-test "a dropout is rounded up to whole probes, and may be as long as the lesson" with scenarios {
-  with_tool(() => {
-    // The log's one outage lasts for 12 probes.
-    for (options, heading, seen) in [
-      ("--dropout 12s", "45 min, interrupted by 12 lost probes in a row (12 s)", "1 time"),
-      ("--dropout 12001ms", "45 min, interrupted by 13 lost probes in a row (13 s)", "0 times"),
-      (
-        "--dropout 4500ms --lesson 4500ms",
-        "5 s, interrupted by 5 lost probes in a row (5 s)",
-        "1 time",
-      ),
-    ] {
-      text = run_command(options, input: bunched_log()).stdout
-      expect text.contains("Lessons of {heading}\n") and text.contains(" {seen} in 10 min")
-    }
-  })
+test "a dropout is rounded up to whole probes, and may be as long as the lesson" {
+  // The log's one outage lasts for 12 probes.
+  for (options, heading, seen) in [
+    ("--dropout 12s", "45 min, interrupted by 12 lost probes in a row (12 s)", "1 time"),
+    ("--dropout 12001ms", "45 min, interrupted by 13 lost probes in a row (13 s)", "0 times"),
+    (
+      "--dropout 4500ms --lesson 4500ms",
+      "5 s, interrupted by 5 lost probes in a row (5 s)",
+      "1 time",
+    ),
+  ] {
+    text = report_of(options, bunched_log())
+    expect text.contains("Lessons of {heading}\n") and text.contains(" {seen} in 10 min")
+  }
 }
 
-test "bunched loss is set beside independent loss, and a short log gets a warning" with scenarios {
+test "bunched loss is set beside independent loss, and a short log gets a warning" {
   expected = """
     Lessons of 45 min, interrupted by 3 lost probes in a row (3 s)
                                 Interrupted          Uninterrupted lessons
@@ -226,81 +222,65 @@ test "bunched loss is set beside independent loss, and a short log gets a warnin
 
     """
 
-  with_tool(() => {
-    expect run_command("", input: bunched_log()).stdout.ends_with(expected)
-  })
+  expect report_of("", bunched_log()).ends_with(expected)
 }
 
-test "a dead link and a perfect one each get a sensible estimate" with scenarios {
-  with_tool(() => {
-    expect run_command("", input: session(0, 599, _ => true)).stdout
-      .contains("all the time      <0.01%")
-    expect run_command("", input: session(0, 599, _ => false)).stdout
-      .contains("less than once a year  >99.99%")
-  })
+test "a dead link and a perfect one each get a sensible estimate" {
+  expect report_of("", session(0, 599, _ => true)).contains("all the time      <0.01%")
+  expect report_of("", session(0, 599, _ => false)).contains("less than once a year  >99.99%")
 }
 
-test "a bad log is refused, with no report" with scenarios {
-  with_tool(() => {
-    expect run_command("", input: "1 ok\n\n2 lo") == CommandResult {
-      exit_code: 1,
-      stderr: "lossburst: line 3: a result is \"ok\" or \"lost\"\n",
-    }
+test "a bad log is refused, with no report" {
+  expect run("", "1 ok\n\n2 lo")
+    == CommandResult { exit_code: 1, stderr: "lossburst: line 3: a result is \"ok\" or \"lost\"\n" }
 
-    expect run_command("", input: "# nothing\n")
-      == CommandResult { exit_code: 1, stderr: "lossburst: the log has no probes\n" }
-    expect run_command("x")
-      == CommandResult { exit_code: 2, stderr: "lossburst: \"x\": no such file or folder\n" }
-  })
+  expect run("", "# nothing\n")
+    == CommandResult { exit_code: 1, stderr: "lossburst: the log has no probes\n" }
+  expect run("x", "")
+    == CommandResult { exit_code: 2, stderr: "lossburst: \"x\": no such file or folder\n" }
 }
 
-test "a bad line stops the run, wherever it is" with scenarios {
+test "a bad line stops the run, wherever it is" {
   before = each("", "1 ok\n# note\n")
   bad_line = each("7", "7 ok 8 ok", "x lost", "7 late", "7 ok # rain\r8 lost")
   after = each("", "\n9 ok\n")
-  with_tool(() => {
-    refusal = run_command("", input: "{before}{bad_line}{after}")
-    expect refusal.exit_code == 1 and refusal.stdout == ""
-    expect refusal.stderr.starts_with("lossburst: line {before.count("\n") + 1}: ")
-  })
+  refusal = run("", "{before}{bad_line}{after}")
+  expect refusal.exit_code == 1 and refusal.stdout == ""
+  expect refusal.stderr.starts_with("lossburst: line {before.count("\n") + 1}: ")
 }
 
-test "a log whose numbering restarts is refused" with scenarios {
+test "a log whose numbering restarts is refused" {
   // A probe goes out each minute. Five of the first 20 are lost, and then the numbers start again.
   log = session(1, 20, n => 5 <= n <= 9) + session(1, 20, _ => false)
-  with_tool(() => {
-    expect run_command("--interval 1m --dropout 1m", input: log) == CommandResult {
-      exit_code: 1,
-      stderr: "lossburst: line 25: probe 5 had the opposite result long before, so the numbering "
-        + "may have restarted (a longer --max-late allows later replies)\n",
-    }
-  })
+  expect run("--interval 1m --dropout 1m", log) == CommandResult {
+    exit_code: 1,
+    stderr: "lossburst: line 25: probe 5 had the opposite result long before, so the numbering "
+      + "may have restarted (a longer --max-late allows later replies)\n",
+  }
 }
 
-test "a reply may be ten minutes late, or as late as --max-late says" with scenarios {
-  with_tool(() => {
-    for (options, log) in [
-      ("", "1 lost\n601 ok\n1 ok\n"),
-      ("--max-late 600500ms", "1 lost\n602 ok\n1 ok\n"),
-      ("--max-late 1ms", "1 lost\n2 ok\n1 ok\n"),
-    ] {
-      expect run_command(options, input: log).stdout
-        .contains("  Lost          0 (0.00%)\n  Repeats       1\n  Late replies  1\n")
-    }
+test "a reply may be ten minutes late, or as late as --max-late says" {
+  for (options, log) in [
+    ("", "1 lost\n601 ok\n1 ok\n"),
+    ("--max-late 600500ms", "1 lost\n602 ok\n1 ok\n"),
+    ("--max-late 1ms", "1 lost\n2 ok\n1 ok\n"),
+  ] {
+    expect report_of(options, log)
+      .contains("  Lost          0 (0.00%)\n  Repeats       1\n  Late replies  1\n")
+  }
 
-    for (options, log, line_number) in [
-      ("", "# station 7\n1 ok\n602 ok\n1 ok\n1 lost\n", 5),
-      ("--max-late 600500ms", "1 lost\n\n603 ok\n1 ok\n", 4),
-      ("--max-late 1ms", "1 lost\n3 ok\n1 ok\n", 3),
-    ] {
-      refusal = run_command(options, input: log)
-      expect refusal.exit_code == 1 and refusal.stdout == ""
-      expect refusal.stderr.starts_with("lossburst: line {line_number}: probe 1 ")
-    }
-  })
+  for (options, log, line_number) in [
+    ("", "# station 7\n1 ok\n602 ok\n1 ok\n1 lost\n", 5),
+    ("--max-late 600500ms", "1 lost\n\n603 ok\n1 ok\n", 4),
+    ("--max-late 1ms", "1 lost\n3 ok\n1 ok\n", 3),
+  ] {
+    refusal = run(options, log)
+    expect refusal.exit_code == 1 and refusal.stdout == ""
+    expect refusal.stderr.starts_with("lossburst: line {line_number}: probe 1 ")
+  }
 }
 
-test "logs that were joined out of order, and given twice, aren't a restart" with scenarios {
+test "logs that were joined out of order, and given twice, aren't a restart" {
   expected = """
     Log
       Probes        4, numbered 1 to 5001 (4 s)
@@ -311,9 +291,7 @@ test "logs that were joined out of order, and given twice, aren't a restart" wit
     """
 
   log = "5000 ok\n5001 ok\n1 lost\n2 ok\n1 ok\n".repeat(2)
-  with_tool(() => {
-    expect run_command("", input: log).stdout.starts_with(expected)
-  })
+  expect report_of("", log).starts_with(expected)
 }
 
 // With so few numbers, most generated logs have lines that disagree.
@@ -346,23 +324,22 @@ fn plain_restart(entries: [(FewNumbers, Bool)?], max_late: Int) -> (Int, Int)? {
 
 test "a log is refused just if a probe's result changes too late" (
   entries: [(FewNumbers, Bool)?; 10],
-) with scenarios {
+) {
   log = log_of(entries) + "9 ok\n"
-  with_tool(() => {
-    // The ten minutes that a reply may take are two probes.
-    outcome = run_command("--interval 5m", input: log)
-    if plain_restart(entries, 2) is some((line_number, number)) {
-      expect outcome.exit_code == 1 and outcome.stdout == ""
-      expect outcome.stderr.starts_with("lossburst: line {line_number}: probe {number} ")
-    } else {
-      expect outcome.exit_code == 0 and outcome.stderr == ""
-    }
-  })
+
+  // The ten minutes that a reply may take are two probes.
+  outcome = run("--interval 5m", log)
+  if plain_restart(entries, 2) is some((line_number, number)) {
+    expect outcome.exit_code == 1 and outcome.stdout == ""
+    expect outcome.stderr.starts_with("lossburst: line {line_number}: probe {number} ")
+  } else {
+    expect outcome.exit_code == 0 and outcome.stderr == ""
+  }
 }
 
 test "a logger that keeps restarting is refused, or is told its true loss" (
   sessions: [[Bool; 3]; 3],
-) with scenarios {
+) {
   // Each session has 20 probes, a minute apart, and its first three may be lost.
   var log = "", lost = 0
   for losses in sessions {
@@ -370,31 +347,27 @@ test "a logger that keeps restarting is refused, or is told its true loss" (
     lost += losses.count(is_lost => is_lost)
   }
 
-  with_tool(() => {
-    outcome = run_command("--interval 1m", input: log)
-    if outcome.stdout == "" {
-      expect outcome.exit_code == 1 and outcome.stderr.contains("may have restarted")
-    } else {
-      expect outcome.stdout.contains(" ({(100.0 * F64(lost) / 60.0).to_fixed(2)}%)\n  Repeats")
-    }
-  })
+  outcome = run("--interval 1m", log)
+  if outcome.stdout == "" {
+    expect outcome.exit_code == 1 and outcome.stderr.contains("may have restarted")
+  } else {
+    expect outcome.stdout.contains(" ({(100.0 * F64(lost) / 60.0).to_fixed(2)}%)\n  Repeats")
+  }
 }
 
-test "a bad option is refused" with scenarios {
-  with_tool(() => {
-    for (options, message) in [
-      ("--interval 0s", "must be more than zero"),
-      ("--max-late 0s", "must be more than zero"),
-      ("--lesson 2s", "--dropout is longer than --lesson"),
-    ] {
-      refusal = run_command("log {options}")
-      expect refusal.exit_code == 2
-      expect refusal.stderr.contains(message)
-    }
-  })
+test "a bad option is refused" {
+  for (options, message) in [
+    ("--interval 0s", "must be more than zero"),
+    ("--max-late 0s", "must be more than zero"),
+    ("--lesson 2s", "--dropout is longer than --lesson"),
+  ] {
+    refusal = run(options, "1 ok\n2 lost\n")
+    expect refusal.exit_code == 2
+    expect refusal.stderr.contains(message)
+  }
 }
 
-test "a clock dates the log and its spells" with scenarios {
+test "a clock dates the log and its spells" {
   expected = """
     Log
       Probes        60, numbered 1 to 60 (60 min)
@@ -436,24 +409,20 @@ test "a clock dates the log and its spells" with scenarios {
 
   options = "--interval 1m --lesson 10m --dropout 3m --clock 100=2028-03-01T01:09:30"
   log = session(1, 60, n => 11 <= n <= 18 or 41 <= n <= 47)
-  with_tool(() => {
-    expect run_command(options, input: log) == CommandResult { exit_code: 0, stdout: expected }
-  })
+  expect report_of(options, log) == expected
 }
 
-test "a clock that's impossible, or puts a probe outside the calendar, is refused" with scenarios {
-  with_tool(() => {
-    for (anchor, message) in [
-      ("1=2027-02-29T09:00", "a real time from 1970 to 9999"),
-      ("0=1969-12-31T23:59:59", "a real time from 1970 to 9999"),
-      ("2=1970-01-01T00:00", "puts probe 1 outside the years 1970 to 9999"),
-      ("1=9999-12-31T23:59:59", "puts probe 2 outside the years 1970 to 9999"),
-    ] {
-      refusal = run_command("--clock {anchor}", input: "1 ok\n2 lost\n")
-      expect refusal.exit_code == 2 and refusal.stdout == ""
-      expect refusal.stderr.starts_with("lossburst: --clock") and refusal.stderr.contains(message)
-    }
-  })
+test "a clock that's impossible, or puts a probe outside the calendar, is refused" {
+  for (anchor, message) in [
+    ("1=2027-02-29T09:00", "a real time from 1970 to 9999"),
+    ("0=1969-12-31T23:59:59", "a real time from 1970 to 9999"),
+    ("2=1970-01-01T00:00", "puts probe 1 outside the years 1970 to 9999"),
+    ("1=9999-12-31T23:59:59", "puts probe 2 outside the years 1970 to 9999"),
+  ] {
+    refusal = run("--clock {anchor}", "1 ok\n2 lost\n")
+    expect refusal.exit_code == 2 and refusal.stdout == ""
+    expect refusal.stderr.starts_with("lossburst: --clock") and refusal.stderr.contains(message)
+  }
 }
 
 // A Friday, an hour of Saturday and a Monday morning, with a repeat, a late reply and a gap.
@@ -513,29 +482,23 @@ const school_report = """
 
   """
 
-test "chosen hours get their own counts, and cut the spells at their ends" with scenarios {
-  with_tool(() => {
-    expect run_command("{school_options} {school_hours}", input: school_log())
-      == CommandResult { exit_code: 0, stdout: school_report }
-  })
+test "chosen hours get their own counts, and cut the spells at their ends" {
+  expect report_of("{school_options} {school_hours}", school_log()) == school_report
 }
 
-test "hours alone are kept on every day, and days alone at every hour" with scenarios {
-  with_tool(() => {
-    for (chosen, left_out) in [
-      ("--hours 09:00-10:00", 53),
-      ("--days sat", 65),
-      ("--days mon-sun", 0),
-    ] {
-      expect run_command("{school_options} {chosen}", input: school_log()).stdout
-        .contains("  Left out  {left_out}\n")
-    }
-  })
+test "hours alone are kept on every day, and days alone at every hour" {
+  for (chosen, left_out) in [
+    ("--hours 09:00-10:00", 53),
+    ("--days sat", 65),
+    ("--days mon-sun", 0),
+  ] {
+    expect report_of("{school_options} {chosen}", school_log()).contains("  Left out  {left_out}\n")
+  }
 }
 
 test "the report on chosen hours is that of their lines alone, whatever the others say" (
   is_outage: [Bool; 16],
-) with scenarios {
+) {
   // The probes run from 08:00 to 15:50 on a Friday.
   kept = session(6, 23, n => is_outage[n / 3]) + session(30, 41, n => is_outage[n / 3])
   logs = [false, true].map(is_flipped => {
@@ -545,51 +508,43 @@ test "the report on chosen hours is that of their lines alone, whatever the othe
         .join("")
   })
 
-  with_tool(() => {
-    reports = logs.map(log => run_command("{school_options} {school_hours}", input: log).stdout)
-    (log_section, after_log) = reports[0].cut_text("Chosen hours\n")
-    expect after_log is not none and after_log == reports[1].cut_text("Chosen hours\n").1
-    expect log_section == run_command(school_options, input: logs[0]).stdout.cut_text("Models").0
-    expect reports[0].cut_text("Models").1
-      == run_command(school_options, input: kept).stdout.cut_text("Models").1
-  })
+  reports = logs.map(log => report_of("{school_options} {school_hours}", log))
+  (log_section, after_log) = reports[0].cut_text("Chosen hours\n")
+  expect after_log is not none and after_log == reports[1].cut_text("Chosen hours\n").1
+  expect log_section == report_of(school_options, logs[0]).cut_text("Models").0
+  expect reports[0].cut_text("Models").1 == report_of(school_options, kept).cut_text("Models").1
 }
 
-test "a log is refused for what's wrong in the hours left out, or if nothing is kept"
-    with scenarios {
-  with_tool(() => {
-    for (anchor, log, exit_code, message) in [
-      ("1=2027-02-01T08:00", "1 lost\n700 ok\n1 ok\n3601 ok\n3602 ok\n", 1, "restarted"),
-      ("1=2027-02-01T08:00", "1 late\n3601 ok\n", 1, "line 1: "),
-      ("1=1970-01-01T00:00", "0 ok\n32401 ok\n", 2, "--clock puts probe 0 outside"),
-      ("1=1970-01-01T00:00", "0 ok\n", 2, "--clock puts probe 0 outside"),
-      ("1=1970-01-01T00:00", "0 ok\n1 late\n", 1, "line 2: "),
-      ("1=2027-02-01T15:00", "1 ok\n2 lost\n3 ok\n", 1, "the chosen hours have no probes"),
-    ] {
-      refusal = run_command("--clock {anchor} --hours 09:00-15:00", input: log)
-      expect refusal.exit_code == exit_code and refusal.stdout == ""
-      expect refusal.stderr.contains(message)
-    }
-  })
+test "a log is refused for what's wrong in the hours left out, or if nothing is kept" {
+  for (anchor, log, exit_code, message) in [
+    ("1=2027-02-01T08:00", "1 lost\n700 ok\n1 ok\n3601 ok\n3602 ok\n", 1, "restarted"),
+    ("1=2027-02-01T08:00", "1 late\n3601 ok\n", 1, "line 1: "),
+    ("1=1970-01-01T00:00", "0 ok\n32401 ok\n", 2, "--clock puts probe 0 outside"),
+    ("1=1970-01-01T00:00", "0 ok\n", 2, "--clock puts probe 0 outside"),
+    ("1=1970-01-01T00:00", "0 ok\n1 late\n", 1, "line 2: "),
+    ("1=2027-02-01T15:00", "1 ok\n2 lost\n3 ok\n", 1, "the chosen hours have no probes"),
+  ] {
+    refusal = run("--clock {anchor} --hours 09:00-15:00", log)
+    expect refusal.exit_code == exit_code and refusal.stdout == ""
+    expect refusal.stderr.contains(message)
+  }
 }
 
-test "an option that's malformed, or lacks the clock that it needs, is named" with scenarios {
-  with_tool(() => {
-    for (options, message) in [
-      ("--days mon-fri", "--days needs --clock"),
-      ("--hours 09:00-15:00", "--hours needs --clock"),
-      ("--by-hour", "--by-hour needs --clock"),
-      ("--clock 1=2027-02-01T09:00 --hours 09:00-09:00", "--hours"),
-      ("--clock 1=2027-02-01T09:00 --days weekdays", "--days"),
-    ] {
-      refusal = run_command(options, input: "1 ok\n2 lost\n")
-      expect refusal.exit_code == 2 and refusal.stdout == ""
-      expect refusal.stderr.starts_with("lossburst: {message}")
-    }
-  })
+test "an option that's malformed, or lacks the clock that it needs, is named" {
+  for (options, message) in [
+    ("--days mon-fri", "--days needs --clock"),
+    ("--hours 09:00-15:00", "--hours needs --clock"),
+    ("--by-hour", "--by-hour needs --clock"),
+    ("--clock 1=2027-02-01T09:00 --hours 09:00-09:00", "--hours"),
+    ("--clock 1=2027-02-01T09:00 --days weekdays", "--days"),
+  ] {
+    refusal = run(options, "1 ok\n2 lost\n")
+    expect refusal.exit_code == 2 and refusal.stdout == ""
+    expect refusal.stderr.starts_with("lossburst: {message}")
+  }
 }
 
-test "the hourly table comes last, and has just the kept probes" with scenarios {
+test "the hourly table comes last, and has just the kept probes" {
   expected = """
     By hour of the day
       Hour   Probes  Lost    Loss  Spells  Interruptions  Uninterrupted lessons
@@ -601,13 +556,11 @@ test "the hourly table comes last, and has just the kept probes" with scenarios 
 
     """
 
-  with_tool(() => {
-    expect run_command("{school_options} {school_hours} --by-hour", input: school_log())
-      == CommandResult { exit_code: 0, stdout: "{school_report}\n{expected}" }
-  })
+  expect report_of("{school_options} {school_hours} --by-hour", school_log())
+    == "{school_report}\n{expected}"
 }
 
-test "hours may overlap and run past midnight, and so may their lessons" with scenarios {
+test "hours may overlap and run past midnight, and so may their lessons" {
   expected = """
     Log
       Probes        60, numbered 1 to 60 (2.5 days)
@@ -650,12 +603,10 @@ test "hours may overlap and run past midnight, and so may their lessons" with sc
   options = "--interval 60m --lesson 120m --dropout 60m --clock 1=2027-02-06T20:00 "
     + "--hours 22:00-02:00,21:00-24:00 --days sun-mon --by-hour"
   log = session(1, 60, n => [4, 6, 28, 30, 53, 55].has(n))
-  with_tool(() => {
-    expect run_command(options, input: log) == CommandResult { exit_code: 0, stdout: expected }
-  })
+  expect report_of(options, log) == expected
 }
 
-test "a spell and an interruption count in the hour of their first probe" with scenarios {
+test "a spell and an interruption count in the hour of their first probe" {
   expected = """
     Log
       Probes        50, numbered 1 to 50 (35 s)
@@ -701,12 +652,10 @@ test "a spell and an interruption count in the hour of their first probe" with s
 
   options = "--interval 700ms --lesson 7s --dropout 2100ms --clock 30=2027-01-01T00:00:05 --by-hour"
   log = session(1, 50, n => 18 <= n <= 24)
-  with_tool(() => {
-    expect run_command(options, input: log) == CommandResult { exit_code: 0, stdout: expected }
-  })
+  expect report_of(options, log) == expected
 }
 
-test "spells are joined one after another, across at most the time that's given" with scenarios {
+test "spells are joined one after another, across at most the time that's given" {
   expected = """
     Log
       Probes        120, numbered 1 to 120 (2 min)
@@ -748,12 +697,10 @@ test "spells are joined one after another, across at most the time that's given"
 
   options = "--lesson 20s --join 5s"
   log = session(1, 120, n => n is 14..=20 | 26..=31 | 34..=40 | 47..=53 | 90..=97)
-  with_tool(() => {
-    expect run_command(options, input: log) == CommandResult { exit_code: 0, stdout: expected }
-  })
+  expect report_of(options, log) == expected
 }
 
-test "the time to join across is rounded up to whole probes" with scenarios {
+test "the time to join across is rounded up to whole probes" {
   expected = """
     Log
       Probes        100, numbered 1 to 100 (3.3 min)
@@ -795,12 +742,10 @@ test "the time to join across is rounded up to whole probes" with scenarios {
 
   options = "--interval 2s --lesson 40s --dropout 6s --join 5s"
   log = session(1, 100, n => n is 11..=18 | 22..=29 | 34..=41 | 75..=82)
-  with_tool(() => {
-    expect run_command(options, input: log) == CommandResult { exit_code: 0, stdout: expected }
-  })
+  expect report_of(options, log) == expected
 }
 
-test "a joined spell counts each loss between its parts once" with scenarios {
+test "a joined spell counts each loss between its parts once" {
   expected = """
     Log
       Probes        300, numbered 1 to 300 (5 min)
@@ -843,13 +788,10 @@ test "a joined spell counts each loss between its parts once" with scenarios {
   log = session(1, 300, n => strays.has(n) or 41 <= n <= 52 or 73 <= n <= 84 or 181 <= n <= 194)
     .replace("\n62 lost\n", "\n62 lost\n62 lost\n")
     .replace("\n67 ok\n", "\n67 lost\n67 ok\n")
-  with_tool(() => {
-    expect run_command(options, input: log) == CommandResult { exit_code: 0, stdout: expected }
-  })
+  expect report_of(options, log) == expected
 }
 
-test "a joined spell that fills the log may be longer, but its parts are still timed"
-    with scenarios {
+test "a joined spell that fills the log may be longer, but its parts are still timed" {
   expected = """
     Log
       Probes        60, numbered 1 to 60 (60 s)
@@ -889,12 +831,10 @@ test "a joined spell that fills the log may be longer, but its parts are still t
 
   options = "--lesson 20s --join 60m"
   log = session(1, 60, n => n is 1..=9 | 26..=33 | 52..=60)
-  with_tool(() => {
-    expect run_command(options, input: log) == CommandResult { exit_code: 0, stdout: expected }
-  })
+  expect report_of(options, log) == expected
 }
 
-test "nothing is said of joining if no spells were joined" with scenarios {
+test "nothing is said of joining if no spells were joined" {
   expected = """
     Log
       Probes        80, numbered 1 to 80 (80 s)
@@ -935,9 +875,7 @@ test "nothing is said of joining if no spells were joined" with scenarios {
 
   options = "--lesson 20s --join 30s"
   log = session(1, 80, n => n is 11..=18 | 51..=58)
-  with_tool(() => {
-    expect run_command(options, input: log) == CommandResult { exit_code: 0, stdout: expected }
-  })
+  expect report_of(options, log) == expected
 }
 
 // Eleven outages that are far apart, and then three shorter ones that are close together.
@@ -949,7 +887,7 @@ fn flapping_log() -> Text {
   })
 }
 
-test "the ten longest spells are picked after joining" with scenarios {
+test "the ten longest spells are picked after joining" {
   expected = """
     Log
       Probes        400, numbered 1 to 400 (6.7 min)
@@ -997,12 +935,10 @@ test "the ten longest spells are picked after joining" with scenarios {
 
   options = "--lesson 20s --join 10s"
   log = flapping_log()
-  with_tool(() => {
-    expect run_command(options, input: log) == CommandResult { exit_code: 0, stdout: expected }
-  })
+  expect report_of(options, log) == expected
 }
 
-test "a joined spell counts once, in the hour of its first probe" with scenarios {
+test "a joined spell counts once, in the hour of its first probe" {
   expected = """
     Log
       Probes        180, numbered 1 to 180 (3 h)
@@ -1051,31 +987,25 @@ test "a joined spell counts once, in the hour of its first probe" with scenarios
   options =
     "--interval 1m --lesson 30m --dropout 3m --clock 1=2027-02-01T09:00 " + "--by-hour --join 10m"
   log = session(1, 180, n => n is 48..=55 | 63..=70 | 140..=148)
-  with_tool(() => {
-    expect run_command(options, input: log) == CommandResult { exit_code: 0, stdout: expected }
-  })
+  expect report_of(options, log) == expected
 }
 
-test "a --join that isn't a time of more than zero is refused" with scenarios {
-  with_tool(() => {
-    for time in ["0s", "-5s", "5", "soon", ""] {
-      refusal = run_command("--join {time}", input: "1 ok\n2 lost\n3 ok\n")
-      expect refusal.exit_code == 2 and refusal.stdout == ""
-      expect refusal.stderr.starts_with("lossburst: --join")
-    }
-  })
+test "a --join that isn't a time of more than zero is refused" {
+  for time in ["0s", "-5s", "5", "soon", ""] {
+    refusal = run("--join {time}", "1 ok\n2 lost\n3 ok\n")
+    expect refusal.exit_code == 2 and refusal.stdout == ""
+    expect refusal.stderr.starts_with("lossburst: --join")
+  }
 }
 
-test "--all-spells lists the joined spells, and ten or fewer need no short list" with scenarios {
-  with_tool(() => {
-    full_list = run_command("--join 10s --all-spells", input: flapping_log()).stdout
-    expect listed_spells(full_list).size == 12 and listed_spells(full_list).last() == (351, 373)
+test "--all-spells lists the joined spells, and ten or fewer need no short list" {
+  full_list = report_of("--join 10s --all-spells", flapping_log())
+  expect listed_spells(full_list).size == 12 and listed_spells(full_list).last() == (351, 373)
 
-    // Only the gaps of 22 probes or fewer are closed.
-    short_list = run_command("--join 22s", input: flapping_log()).stdout
-    expect short_list.contains("  5 in this log (joined from 14)\n\nLikely bad spells\n")
-    expect listed_spells(short_list) == [(11, 77), (101, 167), (191, 257), (281, 322), (351, 373)]
-  })
+  // Only the gaps of 22 probes or fewer are closed.
+  short_list = report_of("--join 22s", flapping_log())
+  expect short_list.contains("  5 in this log (joined from 14)\n\nLikely bad spells\n")
+  expect listed_spells(short_list) == [(11, 77), (101, 167), (191, 257), (281, 322), (351, 373)]
 }
 
 // The first and last probes of each spell, in a report that has no clock.
@@ -1085,26 +1015,23 @@ fn listed_spells(report: Str) -> List<(Int, Int)> {
   })
 }
 
-test "spells aren't joined across time off, or hours that are left out" with scenarios {
-  with_tool(() => {
-    log = session(1, 80, n => n is 11..=18 | 31..=38 | 51..=58).replace("\n45 ok\n", "\n")
-    expect listed_spells(run_command("--join 60m", input: log).stdout) == [(11, 38), (51, 58)]
+test "spells aren't joined across time off, or hours that are left out" {
+  log = session(1, 80, n => n is 11..=18 | 31..=38 | 51..=58).replace("\n45 ok\n", "\n")
+  expect listed_spells(report_of("--join 60m", log)) == [(11, 38), (51, 58)]
 
-    // Only Friday morning's two spells have nothing but kept probes between them.
-    expected = """
-        Labeled         3 in this log (joined from 4)
+  // Only Friday morning's two spells have nothing but kept probes between them.
+  expected = """
+      Labeled         3 in this log (joined from 4)
 
-      Likely bad spells
-        Began                    First  Last  Length     Lost
-        Fri 2027-02-05 09:00:00      6    23     3 h  5 of 18  may be longer
-        Fri 2027-02-05 14:50:00     41    41  10 min   1 of 1  may be longer
-        Mon 2027-02-08 09:50:00    443   446  40 min   4 of 4
+    Likely bad spells
+      Began                    First  Last  Length     Lost
+      Fri 2027-02-05 09:00:00      6    23     3 h  5 of 18  may be longer
+      Fri 2027-02-05 14:50:00     41    41  10 min   1 of 1  may be longer
+      Mon 2027-02-08 09:50:00    443   446  40 min   4 of 4
 
-      """
+    """
 
-    expect run_command("{school_options} {school_hours} --join 100h", input: school_log()).stdout
-      .contains(expected)
-  })
+  expect report_of("{school_options} {school_hours} --join 100h", school_log()).contains(expected)
 }
 
 // All but the count and the list of spells.
@@ -1116,26 +1043,24 @@ fn other_figures(report: Str) -> List<Text> {
 
 test "joining loses no spell, labels no time off, and changes no other figure" (
   stretches: [(Outcome, Bool); 12],
-) with scenarios {
+) {
   outcomes = [Outcome.answered] + stretches.flat_map(((outcome, is_long)) => {
     List.filled(if is_long { 12 } else { 5 }, outcome)
   })
 
   log = samples.probes_of(outcomes).map(probe => line(probe.number, probe.is_lost)).join("")
-  with_tool(() => {
-    plain = run_command("--lesson 20s --all-spells", input: log).stdout
-    joined = run_command("--lesson 20s --all-spells --join 12s", input: log).stdout
-    expect other_figures(joined) == other_figures(plain) and plain.contains("Estimate")
+  plain = report_of("--lesson 20s --all-spells", log)
+  joined = report_of("--lesson 20s --all-spells --join 12s", log)
+  expect other_figures(joined) == other_figures(plain) and plain.contains("Estimate")
 
-    wholes = listed_spells(joined)
-    expect wholes.all(((first, last)) => not outcomes[first..=last].has(:off))
-    for (from, to) in listed_spells(plain) {
-      expect wholes.count(((first, last)) => first <= from and to <= last) == 1
-    }
-  })
+  wholes = listed_spells(joined)
+  expect wholes.all(((first, last)) => not outcomes[first..=last].has(:off))
+  for (from, to) in listed_spells(plain) {
+    expect wholes.count(((first, last)) => first <= from and to <= last) == 1
+  }
 }
 
-test "an estimate that's far above what was seen gets a warning" with scenarios {
+test "an estimate that's far above what was seen gets a warning" {
   expected = """
     Log
       Probes        100, numbered 1 to 100 (100 s)
@@ -1163,12 +1088,10 @@ test "an estimate that's far above what was seen gets a warning" with scenarios 
 
   options = "--lesson 10s --dropout 1s"
   log = session(1, 100, n => [2, 14, 23, 34, 57, 64, 80, 81].has(n))
-  with_tool(() => {
-    expect run_command(options, input: log) == CommandResult { exit_code: 0, stdout: expected }
-  })
+  expect report_of(options, log) == expected
 }
 
-test "an estimate that's far below what was seen gets a warning" with scenarios {
+test "an estimate that's far below what was seen gets a warning" {
   expected = """
     Log
       Probes        100, numbered 1 to 100 (100 s)
@@ -1196,12 +1119,10 @@ test "an estimate that's far below what was seen gets a warning" with scenarios 
 
   options = "--lesson 10s --dropout 1s"
   log = session(1, 100, n => [11, 14, 15, 25, 30, 73, 75, 78, 88].has(n))
-  with_tool(() => {
-    expect run_command(options, input: log) == CommandResult { exit_code: 0, stdout: expected }
-  })
+  expect report_of(options, log) == expected
 }
 
-test "an estimate within 20 points of ten whole lessons gets no warning" with scenarios {
+test "an estimate within 20 points of ten whole lessons gets no warning" {
   expected = """
     Log
       Probes        100, numbered 1 to 100 (100 s)
@@ -1228,12 +1149,10 @@ test "an estimate within 20 points of ten whole lessons gets no warning" with sc
 
   options = "--lesson 10s --dropout 1s"
   log = session(1, 100, n => [9, 18, 19, 26, 35, 61, 76, 85, 95].has(n))
-  with_tool(() => {
-    expect run_command(options, input: log) == CommandResult { exit_code: 0, stdout: expected }
-  })
+  expect report_of(options, log) == expected
 }
 
-test "a sparse log gets a warning, however many probes it has" with scenarios {
+test "a sparse log gets a warning, however many probes it has" {
   expected = """
     Log
       Probes        50, numbered 60 to 3000 (50 s)
@@ -1259,12 +1178,10 @@ test "a sparse log gets a warning, however many probes it has" with scenarios {
 
   options = "--lesson 5s"
   log = List.filled_by(50, at => "{60 * (at + 1)} ok\n").join("")
-  with_tool(() => {
-    expect run_command(options, input: log) == CommandResult { exit_code: 0, stdout: expected }
-  })
+  expect report_of(options, log) == expected
 }
 
-test "one missing line can leave too few whole lessons" with scenarios {
+test "one missing line can leave too few whole lessons" {
   expected = """
     Log
       Probes        50, numbered 1 to 51 (50 s)
@@ -1290,9 +1207,7 @@ test "one missing line can leave too few whole lessons" with scenarios {
 
   options = "--lesson 5s"
   log = session(1, 2, _ => false) + session(4, 51, _ => false)
-  with_tool(() => {
-    expect run_command(options, input: log) == CommandResult { exit_code: 0, stdout: expected }
-  })
+  expect report_of(options, log) == expected
 }
 
 // Five outages of three probes or more, and five shorter ones, the last of which ends the log.
@@ -1302,7 +1217,7 @@ fn ragged_log() -> Text {
   })
 }
 
-test "a stretch of under three probes isn't a spell, unless it may be longer" with scenarios {
+test "a stretch of under three probes isn't a spell, unless it may be longer" {
   expected = """
     Log
       Probes        120, numbered 1 to 120 (2 min)
@@ -1347,12 +1262,10 @@ test "a stretch of under three probes isn't a spell, unless it may be longer" wi
 
   options = "--lesson 20s --dropout 5s"
   log = ragged_log()
-  with_tool(() => {
-    expect run_command(options, input: log) == CommandResult { exit_code: 0, stdout: expected }
-  })
+  expect report_of(options, log) == expected
 }
 
-test "a stretch that's too short for a spell doesn't help to join others" with scenarios {
+test "a stretch that's too short for a spell doesn't help to join others" {
   expected = """
     Log
       Probes        120, numbered 1 to 120 (2 min)
@@ -1395,12 +1308,10 @@ test "a stretch that's too short for a spell doesn't help to join others" with s
 
   options = "--lesson 20s --join 5s"
   log = ragged_log()
-  with_tool(() => {
-    expect run_command(options, input: log) == CommandResult { exit_code: 0, stdout: expected }
-  })
+  expect report_of(options, log) == expected
 }
 
-test "a stretch that's as long as --dropout is a spell" with scenarios {
+test "a stretch that's as long as --dropout is a spell" {
   expected = """
     Log
       Probes        120, numbered 1 to 120 (2 min)
@@ -1447,22 +1358,16 @@ test "a stretch that's as long as --dropout is a spell" with scenarios {
 
   options = "--lesson 20s --dropout 2s"
   log = ragged_log()
-  with_tool(() => {
-    expect run_command(options, input: log) == CommandResult { exit_code: 0, stdout: expected }
-  })
+  expect report_of(options, log) == expected
 }
 
-test "a stretch that's too short for a spell only adds losses to its hour" with scenarios {
-  with_tool(() => {
-    text = run_command("--clock 1=2027-02-01T09:00 --by-hour", input: ragged_log()).stdout
-    expect text.contains("  09:00     120    37  30.83%       6              5 ")
-  })
+test "a stretch that's too short for a spell only adds losses to its hour" {
+  text = report_of("--clock 1=2027-02-01T09:00 --by-hour", ragged_log())
+  expect text.contains("  09:00     120    37  30.83%       6              5 ")
 }
 
-test "a stretch that's too short for a spell doesn't time the others" with scenarios {
+test "a stretch that's too short for a spell doesn't time the others" {
   log = session(1, 200, n => 10 <= n % 20 <= 11) + session(1001, 1008, _ => true)
-  with_tool(() => {
-    expect run_command("--dropout 2s", input: log).stdout.count("unknown") == 0
-    expect run_command("--dropout 3s", input: log).stdout.count("unknown") == 5
-  })
+  expect report_of("--dropout 2s", log).count("unknown") == 0
+  expect report_of("--dropout 3s", log).count("unknown") == 5
 }
