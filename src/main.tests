@@ -22,6 +22,25 @@ fn report_of(options: Str, log: Str) -> Text {
   outcome.stdout
 }
 
+const saved_reports = embed "command/reports/"
+
+// A test first expects the lines that it's about, and then compares every other figure with this.
+fn saved(name: Str) -> Text {
+  (_, text) = saved_reports.first_where(((file, _)) => file == "{name}.txt")
+    else panic("the test names a file in reports/")
+  text.utf8_lossy()
+}
+
+// The other cells of the first row that begins with this one.
+fn cells_after(first: Str, report: Str) -> List<Text> {
+  for row in report.lines() {
+    cells = row.split_text("  ").map(cell => "{cell.trim()}").filter(cell => cell != "")
+    if cells.first() == first { return cells[1..] }
+  }
+
+  panic("the report has that row")
+}
+
 const untidy_log = "# Monday\n2 ok\n1 ok\r\n3 lost\n2 ok\n\n4 lost\n3 ok\n605 ok"
 
 fn line(number: Int, is_lost: Bool) -> Text { "{number} {if is_lost { "lost" } else { "ok" }}\n" }
@@ -368,48 +387,13 @@ test "a bad option is refused" {
 }
 
 test "a clock dates the log and its spells" {
-  expected = """
-    Log
-      Probes        60, numbered 1 to 60 (60 min)
-      Lost          15 (25.00%)
-      Repeats       0
-      Late replies  0
-      Logger off    never
-      Clock         Tue 2028-02-29 23:30:30 to Wed 2028-03-01 00:29:30
-
-    Models (the lowest BIC wins)
-      Model             Parameters  Log-likelihood   BIC
-      independent loss           1           -33.7  71.6
-      2 hidden states            4           -14.3  45.0  chosen
-      3 hidden states            9           -13.4  63.7
-
-    Hidden states
-      State     Loss  Share of time  Mean stay
-      good    <0.01%         75.00%   23.6 min
-      bad    >99.99%         25.00%    7.9 min
-
-    Bad spells
-      Typical length  7.9 min on average
-      How often       once every 31.4 min
-      Labeled         2 in this log
-
-    Likely bad spells
-      Began                    First  Last  Length    Lost
-      Tue 2028-02-29 23:40:30     11    18   8 min  8 of 8
-      Wed 2028-03-01 00:10:30     41    47   7 min  7 of 7
-
-    Lessons of 10 min, interrupted by 3 lost probes in a row (3 min)
-                                Interrupted          Uninterrupted lessons
-      Estimate                  once every 41.3 min  64.75%
-      If loss were independent  once every 85.3 min  90.39%
-      Seen in this log          2 times in 60 min    4 of 6
-      The log is shorter than 10 lessons, so the estimate is rough.
-
-    """
-
   options = "--interval 1m --lesson 10m --dropout 3m --clock 100=2028-03-01T01:09:30"
   log = session(1, 60, n => 11 <= n <= 18 or 41 <= n <= 47)
-  expect report_of(options, log) == expected
+  report = report_of(options, log)
+  expect report.contains("Clock         Tue 2028-02-29 23:30:30 to Wed 2028-03-01 00:29:30\n")
+  expect report.contains("Tue 2028-02-29 23:40:30     11    18 ")
+  expect report.contains("Wed 2028-03-01 00:10:30     41    47 ")
+  expect report == saved("dated")
 }
 
 test "a clock that's impossible, or puts a probe outside the calendar, is refused" {
@@ -437,53 +421,14 @@ fn school_log() -> Text {
 const school_options = "--interval 10m --lesson 40m --dropout 20m --clock 0=2027-02-05T08:00"
 const school_hours = "--hours 09:00-12:00,13:00-15:00 --days mon-fri"
 
-const school_report = """
-  Log
-    Probes        71, numbered 0 to 455 (11.8 h)
-    Lost          28 (39.44%)
-    Repeats       2
-    Late replies  1
-    Logger off    2.7 days
-    Clock         Fri 2027-02-05 08:00:00 to Mon 2027-02-08 11:50:00
-
-  Chosen hours
-    Probes    47 (7.8 h)
-    Lost      10 (21.28%)
-    Left out  24
-
-  Models (the lowest BIC wins)
-    Model             Parameters  Log-likelihood   BIC
-    independent loss           1           -24.3  52.5
-    2 hidden states            4           -17.0  49.4  chosen
-    3 hidden states            9           -15.8  66.3
-
-  Hidden states
-    State     Loss  Share of time  Mean stay
-    good    <0.01%         78.72%        2 h
-    bad    >99.99%         21.28%   32.7 min
-
-  Bad spells
-    Typical length  32.7 min on average
-    How often       once every 2.6 h
-    Labeled         4 in this log
-
-  Likely bad spells
-    Began                    First  Last  Length    Lost
-    Fri 2027-02-05 09:00:00      6     8  30 min  3 of 3  may be longer
-    Fri 2027-02-05 11:40:00     22    23  20 min  2 of 2  may be longer
-    Fri 2027-02-05 14:50:00     41    41  10 min  1 of 1  may be longer
-    Mon 2027-02-08 09:50:00    443   446  40 min  4 of 4
-
-  Lessons of 40 min, interrupted by 2 lost probes in a row (20 min)
-                              Interrupted       Uninterrupted lessons
-    Estimate                  once every 3.7 h  76.20%
-    If loss were independent  once every 4.7 h  88.35%
-    Seen in this log          3 times in 7.8 h  8 of 10
-
-  """
-
 test "chosen hours get their own counts, and cut the spells at their ends" {
-  expect report_of("{school_options} {school_hours}", school_log()) == school_report
+  report = report_of("{school_options} {school_hours}", school_log())
+  expect report.contains("Chosen hours\n  Probes    47 (7.8 h)\n  Lost      10 (21.28%)\n")
+
+  // This outage went on to probe 29, but the morning's hours end after probe 23.
+  expect cells_after("Fri 2027-02-05 11:40:00", report)
+    == ["22", "23", "20 min", "2 of 2", "may be longer"]
+  expect report == saved("school_hours")
 }
 
 test "hours alone are kept on every day, and days alone at every hour" {
@@ -557,325 +502,74 @@ test "the hourly table comes last, and has just the kept probes" {
     """
 
   expect report_of("{school_options} {school_hours} --by-hour", school_log())
-    == "{school_report}\n{expected}"
+    == saved("school_hours") + "\n" + expected
 }
 
 test "hours may overlap and run past midnight, and so may their lessons" {
-  expected = """
-    Log
-      Probes        60, numbered 1 to 60 (2.5 days)
-      Lost          6 (10.00%)
-      Repeats       0
-      Late replies  0
-      Logger off    never
-      Clock         Sat 2027-02-06 20:00:00 to Tue 2027-02-09 07:00:00
-
-    Chosen hours
-      Probes    10 (10 h)
-      Lost      3 (30.00%)
-      Left out  50
-
-    Models (the lowest BIC wins)
-      Model             Parameters  Log-likelihood   BIC
-      independent loss           1            -6.1  14.5  chosen
-      2 hidden states            4            -6.1  21.4
-      3 hidden states            9            -6.1  32.9
-
-    Bad spells
-      None, since no bursty model beats independent loss.
-
-    Lessons of 2 h, interrupted by 1 lost probe (60 min)
-                        Interrupted       Uninterrupted lessons
-      Estimate          once every 4.8 h  49.00%
-      Seen in this log  3 times in 10 h   2 of 4
-      The log is shorter than 10 lessons, so the estimate is rough.
-
-    By hour of the day
-      Hour   Probes  Lost    Loss  Spells  Interruptions  Uninterrupted lessons
-      00:00       2     1  50.00%       0              1                 0 of 2
-      01:00       2     1  50.00%       0              1                 0 of 0
-      21:00       2     0   0.00%       0              0                 2 of 2
-      22:00       2     0   0.00%       0              0                 1 of 2
-      23:00       2     1  50.00%       0              1                 0 of 2
-
-    """
-
   options = "--interval 60m --lesson 120m --dropout 60m --clock 1=2027-02-06T20:00 "
     + "--hours 22:00-02:00,21:00-24:00 --days sun-mon --by-hour"
   log = session(1, 60, n => [4, 6, 28, 30, 53, 55].has(n))
-  expect report_of(options, log) == expected
+  report = report_of(options, log)
+  expect cells_after("Left out", report) == ["50"]
+  expect cells_after("23:00", report).last() == "0 of 2"
+  expect cells_after("01:00", report).last() == "0 of 0"
+  expect report == saved("past_midnight")
 }
 
 test "a spell and an interruption count in the hour of their first probe" {
-  expected = """
-    Log
-      Probes        50, numbered 1 to 50 (35 s)
-      Lost          7 (14.00%)
-      Repeats       0
-      Late replies  0
-      Logger off    never
-      Clock         Thu 2026-12-31 23:59:44 to Fri 2027-01-01 00:00:19
-
-    Models (the lowest BIC wins)
-      Model             Parameters  Log-likelihood   BIC
-      independent loss           1           -20.2  44.4
-      2 hidden states            4            -7.8  31.2  chosen
-      3 hidden states            9            -7.3  49.8
-
-    Hidden states
-      State     Loss  Share of time  Mean stay
-      good    <0.01%         86.00%     32.4 s
-      bad    >99.99%         14.00%      5.3 s
-
-    Bad spells
-      Typical length  5.3 s on average
-      How often       once every 37.7 s
-      Labeled         1 in this log
-
-    Likely bad spells
-      Began                    First  Last  Length    Lost
-      Thu 2026-12-31 23:59:56     18    24   4.9 s  7 of 7
-
-    Lessons of 7 s, interrupted by 3 lost probes in a row (2.1 s)
-                                Interrupted         Uninterrupted lessons
-      Estimate                  once every 50.1 s   79.91%
-      If loss were independent  once every 4.9 min  98.08%
-      Seen in this log          1 time in 35 s      3 of 5
-      The log is shorter than 10 lessons, so the estimate is rough.
-
-    By hour of the day
-      Hour   Probes  Lost    Loss  Spells  Interruptions  Uninterrupted lessons
-      00:00      28     2   7.14%       0              0                 1 of 1
-      23:00      22     5  22.73%       1              1                 0 of 0
-
-    """
-
   options = "--interval 700ms --lesson 7s --dropout 2100ms --clock 30=2027-01-01T00:00:05 --by-hour"
   log = session(1, 50, n => 18 <= n <= 24)
-  expect report_of(options, log) == expected
+  report = report_of(options, log)
+
+  // The outage begins at 23:59:56. The cells are probes, lost, loss, spells and interruptions.
+  expect cells_after("23:00", report)[..5] == ["22", "5", "22.73%", "1", "1"]
+  expect cells_after("00:00", report)[..5] == ["28", "2", "7.14%", "0", "0"]
+  expect report == saved("outage_at_midnight")
 }
 
 test "spells are joined one after another, across at most the time that's given" {
-  expected = """
-    Log
-      Probes        120, numbered 1 to 120 (2 min)
-      Lost          35 (29.17%)
-      Repeats       0
-      Late replies  0
-      Logger off    never
-
-    Models (the lowest BIC wins)
-      Model             Parameters  Log-likelihood    BIC
-      independent loss           1           -72.4  149.7
-      2 hidden states            4           -33.7   86.5  chosen
-      3 hidden states            9           -31.3  105.7
-
-    Hidden states
-      State     Loss  Share of time  Mean stay
-      good    <0.01%         70.83%     17.3 s
-      bad    >99.99%         29.17%      7.1 s
-
-    Bad spells
-      Typical length  7.1 s on average
-      How often       once every 24.4 s
-      Labeled         3 in this log (joined from 5)
-
-    Likely bad spells
-      First  Last  Length      Lost
-         14    40    27 s  20 of 27
-         47    53     7 s    7 of 7
-         90    97     8 s    8 of 8
-
-    Lessons of 20 s, interrupted by 3 lost probes in a row (3 s)
-                                Interrupted        Uninterrupted lessons
-      Estimate                  once every 33 s    38.18%
-      If loss were independent  once every 56.9 s  70.93%
-      Seen in this log          5 times in 2 min   2 of 6
-      The log is shorter than 10 lessons, so the estimate is rough.
-
-    """
-
-  options = "--lesson 20s --join 5s"
   log = session(1, 120, n => n is 14..=20 | 26..=31 | 34..=40 | 47..=53 | 90..=97)
-  expect report_of(options, log) == expected
+  report = report_of("--lesson 20s --join 5s", log)
+  expect listed_spells(report) == [(14, 40), (47, 53), (90, 97)]
+  expect cells_after("Labeled", report) == ["3 in this log (joined from 5)"]
+  expect report == saved("joined_in_a_chain")
 }
 
 test "the time to join across is rounded up to whole probes" {
-  expected = """
-    Log
-      Probes        100, numbered 1 to 100 (3.3 min)
-      Lost          32 (32.00%)
-      Repeats       0
-      Late replies  0
-      Logger off    never
-
-    Models (the lowest BIC wins)
-      Model             Parameters  Log-likelihood    BIC
-      independent loss           1           -62.7  130.0
-      2 hidden states            4           -27.6   73.6  chosen
-      3 hidden states            9           -25.8   93.0
-
-    Hidden states
-      State     Loss  Share of time  Mean stay
-      good    <0.01%         68.00%     34.7 s
-      bad    >99.99%         32.00%     16.3 s
-
-    Bad spells
-      Typical length  16.3 s on average
-      How often       once every 51 s
-      Labeled         3 in this log (joined from 4)
-
-    Likely bad spells
-      First  Last  Length      Lost
-         11    29    38 s  16 of 19
-         34    41    16 s    8 of 8
-         75    82    16 s    8 of 8
-
-    Lessons of 40 s, interrupted by 3 lost probes in a row (6 s)
-                                Interrupted         Uninterrupted lessons
-      Estimate                  once every 66.3 s   35.58%
-      If loss were independent  once every 89.8 s   64.12%
-      Seen in this log          4 times in 3.3 min  2 of 5
-      The log is shorter than 10 lessons, so the estimate is rough.
-
-    """
-
   options = "--interval 2s --lesson 40s --dropout 6s --join 5s"
   log = session(1, 100, n => n is 11..=18 | 22..=29 | 34..=41 | 75..=82)
-  expect report_of(options, log) == expected
+  report = report_of(options, log)
+
+  // Five seconds are three probes, so a gap of three is closed, and one of four isn't.
+  expect listed_spells(report) == [(11, 29), (34, 41), (75, 82)]
+  expect report == saved("joined_rounding_up")
 }
 
 test "a joined spell counts each loss between its parts once" {
-  expected = """
-    Log
-      Probes        300, numbered 1 to 300 (5 min)
-      Lost          50 (16.67%)
-      Repeats       2
-      Late replies  1
-      Logger off    never
-
-    Models (the lowest BIC wins)
-      Model             Parameters  Log-likelihood    BIC
-      independent loss           1          -135.2  276.0
-      2 hidden states            4           -75.2  173.1  chosen
-      3 hidden states            9           -74.1  199.6
-
-    Hidden states
-      State     Loss  Share of time  Mean stay
-      good     4.59%         87.34%     81.7 s
-      bad    >99.99%         12.66%     11.8 s
-
-    Bad spells
-      Typical length  11.8 s on average
-      How often       once every 93.5 s
-      Labeled         2 in this log (joined from 3)
-
-    Likely bad spells
-      First  Last  Length      Lost
-         41    84    44 s  25 of 44
-        181   194    14 s  14 of 14
-
-    Lessons of 20 s, interrupted by 3 lost probes in a row (3 s)
-                                Interrupted         Uninterrupted lessons
-      Estimate                  once every 109.7 s  74.75%
-      If loss were independent  once every 4.3 min  93.14%
-      Seen in this log          3 times in 5 min    11 of 15
-
-    """
-
   strays = [8, 27, 62, 98, 120, 139, 163, 215, 236, 251, 277, 290]
-  options = "--lesson 20s --join 30s"
   log = session(1, 300, n => strays.has(n) or 41 <= n <= 52 or 73 <= n <= 84 or 181 <= n <= 194)
     .replace("\n62 lost\n", "\n62 lost\n62 lost\n")
     .replace("\n67 ok\n", "\n67 lost\n67 ok\n")
-  expect report_of(options, log) == expected
+  report = report_of("--lesson 20s --join 30s", log)
+
+  // Each part lost 12 probes, and probe 62 is the only loss between them.
+  expect cells_after("41", report) == ["84", "44 s", "25 of 44"]
+  expect report == saved("joined_over_a_loss")
 }
 
 test "a joined spell that fills the log may be longer, but its parts are still timed" {
-  expected = """
-    Log
-      Probes        60, numbered 1 to 60 (60 s)
-      Lost          26 (43.33%)
-      Repeats       0
-      Late replies  0
-      Logger off    never
-
-    Models (the lowest BIC wins)
-      Model             Parameters  Log-likelihood   BIC
-      independent loss           1           -41.1  86.2
-      2 hidden states            4           -15.4  47.2  chosen
-      3 hidden states            9           -14.6  66.0
-
-    Hidden states
-      State     Loss  Share of time  Mean stay
-      good    <0.01%         56.67%       17 s
-      bad    >99.99%         43.33%       13 s
-
-    Bad spells
-      Typical length  13 s on average
-      How often       once every 30 s
-      Labeled         1 in this log (joined from 3)
-
-    Likely bad spells
-      First  Last  Length      Lost
-          1    60    60 s  26 of 60  may be longer
-
-    Lessons of 20 s, interrupted by 3 lost probes in a row (3 s)
-                                Interrupted        Uninterrupted lessons
-      Estimate                  once every 35.2 s  26.81%
-      If loss were independent  once every 21.7 s  35.58%
-      Seen in this log          3 times in 60 s    0 of 3
-      The log is shorter than 10 lessons, so the estimate is rough.
-
-    """
-
-  options = "--lesson 20s --join 60m"
   log = session(1, 60, n => n is 1..=9 | 26..=33 | 52..=60)
-  expect report_of(options, log) == expected
+  report = report_of("--lesson 20s --join 60m", log)
+  expect cells_after("1", report) == ["60", "60 s", "26 of 60", "may be longer"]
+  expect cells_after("Typical length", report) == ["13 s on average"]
+  expect report == saved("joined_end_to_end")
 }
 
 test "nothing is said of joining if no spells were joined" {
-  expected = """
-    Log
-      Probes        80, numbered 1 to 80 (80 s)
-      Lost          16 (20.00%)
-      Repeats       0
-      Late replies  0
-      Logger off    never
-
-    Models (the lowest BIC wins)
-      Model             Parameters  Log-likelihood   BIC
-      independent loss           1           -40.0  84.4
-      2 hidden states            4           -15.1  47.8  chosen
-      3 hidden states            9           -14.2  67.9
-
-    Hidden states
-      State     Loss  Share of time  Mean stay
-      good    <0.01%         80.00%     33.5 s
-      bad    >99.99%         20.00%      8.4 s
-
-    Bad spells
-      Typical length  8.4 s on average
-      How often       once every 41.9 s
-      Labeled         2 in this log
-
-    Likely bad spells
-      First  Last  Length    Lost
-         11    18     8 s  8 of 8
-         51    58     8 s  8 of 8
-
-    Lessons of 20 s, interrupted by 3 lost probes in a row (3 s)
-                                Interrupted         Uninterrupted lessons
-      Estimate                  once every 54 s     57.07%
-      If loss were independent  once every 2.6 min  88.76%
-      Seen in this log          2 times in 80 s     2 of 4
-      The log is shorter than 10 lessons, so the estimate is rough.
-
-    """
-
-  options = "--lesson 20s --join 30s"
   log = session(1, 80, n => n is 11..=18 | 51..=58)
-  expect report_of(options, log) == expected
+  report = report_of("--lesson 20s --join 30s", log)
+  expect cells_after("Labeled", report) == ["2 in this log"]
+  expect report == saved("nothing_joined")
 }
 
 // Eleven outages that are far apart, and then three shorter ones that are close together.
@@ -888,106 +582,23 @@ fn flapping_log() -> Text {
 }
 
 test "the ten longest spells are picked after joining" {
-  expected = """
-    Log
-      Probes        400, numbered 1 to 400 (6.7 min)
-      Lost          111 (27.75%)
-      Repeats       0
-      Late replies  0
-      Logger off    never
+  report = report_of("--lesson 20s --join 10s", flapping_log())
 
-    Models (the lowest BIC wins)
-      Model             Parameters  Log-likelihood    BIC
-      independent loss           1          -236.2  478.5
-      2 hidden states            4           -98.4  220.7  chosen
-      3 hidden states            9           -92.6  239.1
-
-    Hidden states
-      State     Loss  Share of time  Mean stay
-      good    <0.01%         72.25%     20.8 s
-      bad    >99.99%         27.75%        8 s
-
-    Bad spells
-      Typical length  8 s on average
-      How often       once every 28.8 s
-      Labeled         12 in this log (joined from 14)
-
-    The 10 longest likely bad spells (--all-spells lists the rest)
-      First  Last  Length      Lost
-         11    18     8 s    8 of 8
-         41    49     9 s    9 of 9
-         71    77     7 s    7 of 7
-        101   110    10 s  10 of 10
-        131   138     8 s    8 of 8
-        191   199     9 s    9 of 9
-        221   231    11 s  11 of 11
-        281   288     8 s    8 of 8
-        311   322    12 s  12 of 12
-        351   373    23 s  15 of 23
-
-    Lessons of 20 s, interrupted by 3 lost probes in a row (3 s)
-                                Interrupted          Uninterrupted lessons
-      Estimate                  once every 37.6 s    42.25%
-      If loss were independent  once every 64.8 s    74.16%
-      Seen in this log          14 times in 6.7 min  7 of 20
-
-    """
-
-  options = "--lesson 20s --join 10s"
-  log = flapping_log()
-  expect report_of(options, log) == expected
+  // None of the last spell's three parts would be listed by itself.
+  expect listed_spells(report).size == 10 and listed_spells(report).last() == (351, 373)
+  expect report == saved("joined_ten_longest")
 }
 
 test "a joined spell counts once, in the hour of its first probe" {
-  expected = """
-    Log
-      Probes        180, numbered 1 to 180 (3 h)
-      Lost          25 (13.89%)
-      Repeats       0
-      Late replies  0
-      Logger off    never
-      Clock         Mon 2027-02-01 09:00:00 to Mon 2027-02-01 11:59:00
-
-    Models (the lowest BIC wins)
-      Model             Parameters  Log-likelihood    BIC
-      independent loss           1           -72.5  150.3
-      2 hidden states            4           -24.1   69.0  chosen
-      3 hidden states            9           -22.7   92.2
-
-    Hidden states
-      State     Loss  Share of time  Mean stay
-      good    <0.01%         86.11%   53.1 min
-      bad    >99.99%         13.89%    8.6 min
-
-    Bad spells
-      Typical length  8.6 min on average
-      How often       once every 61.6 min
-      Labeled         2 in this log (joined from 3)
-
-    Likely bad spells
-      Began                    First  Last  Length      Lost
-      Mon 2027-02-01 09:47:00     48    70  23 min  16 of 23
-      Mon 2027-02-01 11:19:00    140   148   9 min    9 of 9
-
-    Lessons of 30 min, interrupted by 3 lost probes in a row (3 min)
-                                Interrupted        Uninterrupted lessons
-      Estimate                  once every 79 min  59.97%
-      If loss were independent  once every 7.2 h   93.66%
-      Seen in this log          3 times in 3 h     3 of 6
-      The log is shorter than 10 lessons, so the estimate is rough.
-
-    By hour of the day
-      Hour   Probes  Lost    Loss  Spells  Interruptions  Uninterrupted lessons
-      09:00      60     8  13.33%       1              1                 1 of 1
-      10:00      60     8  13.33%       0              1                 0 of 1
-      11:00      60     9  15.00%       1              1                 0 of 1
-
-    """
-
   options =
-    "--interval 1m --lesson 30m --dropout 3m --clock 1=2027-02-01T09:00 " + "--by-hour --join 10m"
+    "--interval 1m --lesson 30m --dropout 3m --clock 1=2027-02-01T09:00 --by-hour --join 10m"
   log = session(1, 180, n => n is 48..=55 | 63..=70 | 140..=148)
-  expect report_of(options, log) == expected
+  report = report_of(options, log)
+
+  // It lasts from 09:47 to 10:09. The cells are its hours' spells and interruptions.
+  expect cells_after("09:00", report)[3..5] == ["1", "1"]
+  expect cells_after("10:00", report)[3..5] == ["0", "1"]
+  expect report == saved("joined_by_hour")
 }
 
 test "a --join that isn't a time of more than zero is refused" {
@@ -1060,154 +671,54 @@ test "joining loses no spell, labels no time off, and changes no other figure" (
   }
 }
 
+const few_lessons = "  Fewer than 10 whole lessons were logged, so the estimate may be far out.\n"
+
+const far_from_seen =
+  "  The estimate is far from what was seen, so the model may not suit this link.\n"
+
+// What the report gives as uninterrupted lessons, in those two rows.
+fn estimate_and_seen(report: Str) -> (Text, Text) {
+  (cells_after("Estimate", report)[1], cells_after("Seen in this log", report)[1])
+}
+
 test "an estimate that's far above what was seen gets a warning" {
-  expected = """
-    Log
-      Probes        100, numbered 1 to 100 (100 s)
-      Lost          8 (8.00%)
-      Repeats       0
-      Late replies  0
-      Logger off    never
-
-    Models (the lowest BIC wins)
-      Model             Parameters  Log-likelihood   BIC
-      independent loss           1           -27.9  60.4  chosen
-      2 hidden states            4           -27.8  74.0
-      3 hidden states            9           -26.0  93.4
-
-    Bad spells
-      None, since no bursty model beats independent loss.
-
-    Lessons of 10 s, interrupted by 1 lost probe (1 s)
-                        Interrupted        Uninterrupted lessons
-      Estimate          once every 13.6 s  43.44%
-      Seen in this log  7 times in 100 s   2 of 10
-      The estimate is far from what was seen, so the model may not suit this link.
-
-    """
-
-  options = "--lesson 10s --dropout 1s"
   log = session(1, 100, n => [2, 14, 23, 34, 57, 64, 80, 81].has(n))
-  expect report_of(options, log) == expected
+  report = report_of("--lesson 10s --dropout 1s", log)
+  expect estimate_and_seen(report) == ("43.44%", "2 of 10")
+  expect report.ends_with(far_from_seen)
+  expect report == saved("estimate_far_above")
 }
 
 test "an estimate that's far below what was seen gets a warning" {
-  expected = """
-    Log
-      Probes        100, numbered 1 to 100 (100 s)
-      Lost          9 (9.00%)
-      Repeats       0
-      Late replies  0
-      Logger off    never
-
-    Models (the lowest BIC wins)
-      Model             Parameters  Log-likelihood    BIC
-      independent loss           1           -30.3   65.1  chosen
-      2 hidden states            4           -29.7   77.7
-      3 hidden states            9           -29.3  100.0
-
-    Bad spells
-      None, since no bursty model beats independent loss.
-
-    Lessons of 10 s, interrupted by 1 lost probe (1 s)
-                        Interrupted        Uninterrupted lessons
-      Estimate          once every 12.2 s  38.94%
-      Seen in this log  8 times in 100 s   6 of 10
-      The estimate is far from what was seen, so the model may not suit this link.
-
-    """
-
-  options = "--lesson 10s --dropout 1s"
   log = session(1, 100, n => [11, 14, 15, 25, 30, 73, 75, 78, 88].has(n))
-  expect report_of(options, log) == expected
+  report = report_of("--lesson 10s --dropout 1s", log)
+  expect estimate_and_seen(report) == ("38.94%", "6 of 10")
+  expect report.ends_with(far_from_seen)
+  expect report == saved("estimate_far_below")
 }
 
 test "an estimate within 20 points of ten whole lessons gets no warning" {
-  expected = """
-    Log
-      Probes        100, numbered 1 to 100 (100 s)
-      Lost          9 (9.00%)
-      Repeats       0
-      Late replies  0
-      Logger off    never
-
-    Models (the lowest BIC wins)
-      Model             Parameters  Log-likelihood   BIC
-      independent loss           1           -30.3  65.1  chosen
-      2 hidden states            4           -30.2  78.9
-      3 hidden states            9           -27.7  96.9
-
-    Bad spells
-      None, since no bursty model beats independent loss.
-
-    Lessons of 10 s, interrupted by 1 lost probe (1 s)
-                        Interrupted        Uninterrupted lessons
-      Estimate          once every 12.2 s  38.94%
-      Seen in this log  8 times in 100 s   2 of 10
-
-    """
-
-  options = "--lesson 10s --dropout 1s"
   log = session(1, 100, n => [9, 18, 19, 26, 35, 61, 76, 85, 95].has(n))
-  expect report_of(options, log) == expected
+  report = report_of("--lesson 10s --dropout 1s", log)
+  expect estimate_and_seen(report) == ("38.94%", "2 of 10")
+  expect report.ends_with("2 of 10\n")
+  expect report == saved("estimate_borne_out")
 }
 
 test "a sparse log gets a warning, however many probes it has" {
-  expected = """
-    Log
-      Probes        50, numbered 60 to 3000 (50 s)
-      Lost          0 (0.00%)
-      Repeats       0
-      Late replies  0
-      Logger off    48.2 min
-
-    Models (the lowest BIC wins)
-      Model             Parameters  Log-likelihood  BIC
-      independent loss           1             0.0  3.9  chosen
-
-    Bad spells
-      None, since no bursty model beats independent loss.
-
-    Lessons of 5 s, interrupted by 3 lost probes in a row (3 s)
-                        Interrupted            Uninterrupted lessons
-      Estimate          less than once a year  >99.99%
-      Seen in this log  0 times in 50 s        no whole lesson was logged
-      Fewer than 10 whole lessons were logged, so the estimate may be far out.
-
-    """
-
-  options = "--lesson 5s"
   log = List.filled_by(50, at => "{60 * (at + 1)} ok\n").join("")
-  expect report_of(options, log) == expected
+  report = report_of("--lesson 5s", log)
+  expect estimate_and_seen(report) == (">99.99%", "no whole lesson was logged")
+  expect report.ends_with(few_lessons)
+  expect report == saved("sparse")
 }
 
 test "one missing line can leave too few whole lessons" {
-  expected = """
-    Log
-      Probes        50, numbered 1 to 51 (50 s)
-      Lost          0 (0.00%)
-      Repeats       0
-      Late replies  0
-      Logger off    1 s
-
-    Models (the lowest BIC wins)
-      Model             Parameters  Log-likelihood  BIC
-      independent loss           1             0.0  3.9  chosen
-
-    Bad spells
-      None, since no bursty model beats independent loss.
-
-    Lessons of 5 s, interrupted by 3 lost probes in a row (3 s)
-                        Interrupted            Uninterrupted lessons
-      Estimate          less than once a year  >99.99%
-      Seen in this log  0 times in 50 s        9 of 9
-      Fewer than 10 whole lessons were logged, so the estimate may be far out.
-
-    """
-
-  options = "--lesson 5s"
   log = session(1, 2, _ => false) + session(4, 51, _ => false)
-  expect report_of(options, log) == expected
+  report = report_of("--lesson 5s", log)
+  expect estimate_and_seen(report) == (">99.99%", "9 of 9")
+  expect report.ends_with(few_lessons)
+  expect report == saved("one_line_missing")
 }
 
 // Five outages of three probes or more, and five shorter ones, the last of which ends the log.
@@ -1218,147 +729,23 @@ fn ragged_log() -> Text {
 }
 
 test "a stretch of under three probes isn't a spell, unless it may be longer" {
-  expected = """
-    Log
-      Probes        120, numbered 1 to 120 (2 min)
-      Lost          37 (30.83%)
-      Repeats       0
-      Late replies  0
-      Logger off    never
-
-    Models (the lowest BIC wins)
-      Model             Parameters  Log-likelihood    BIC
-      independent loss           1           -74.1  153.1
-      2 hidden states            4           -51.2  121.5  chosen
-      3 hidden states            9           -48.7  140.5
-
-    Hidden states
-      State     Loss  Share of time  Mean stay
-      good    <0.01%         69.17%      8.6 s
-      bad    >99.99%         30.83%      3.8 s
-
-    Bad spells
-      Typical length  3.8 s on average
-      How often       once every 12.4 s
-      Labeled         6 in this log
-
-    Likely bad spells
-      First  Last  Length    Lost
-         43    49     7 s  7 of 7
-         54    59     6 s  6 of 6
-         62    69     8 s  8 of 8
-         78    83     6 s  6 of 6
-         99   101     3 s  3 of 3
-        120   120     1 s  1 of 1  may be longer
-
-    Lessons of 20 s, interrupted by 5 lost probes in a row (5 s)
-                                Interrupted         Uninterrupted lessons
-      Estimate                  once every 41.7 s   58.50%
-      If loss were independent  once every 8.6 min  96.85%
-      Seen in this log          4 times in 2 min    4 of 6
-      The log is shorter than 10 lessons, so the estimate is rough.
-
-    """
-
-  options = "--lesson 20s --dropout 5s"
-  log = ragged_log()
-  expect report_of(options, log) == expected
+  report = report_of("--lesson 20s --dropout 5s", ragged_log())
+  expect listed_spells(report) == [(43, 49), (54, 59), (62, 69), (78, 83), (99, 101), (120, 120)]
+  expect report == saved("ragged_opening") + "\n" + saved("ragged_dropout_5s")
 }
 
 test "a stretch that's too short for a spell doesn't help to join others" {
-  expected = """
-    Log
-      Probes        120, numbered 1 to 120 (2 min)
-      Lost          37 (30.83%)
-      Repeats       0
-      Late replies  0
-      Logger off    never
+  report = report_of("--lesson 20s --join 5s", ragged_log())
 
-    Models (the lowest BIC wins)
-      Model             Parameters  Log-likelihood    BIC
-      independent loss           1           -74.1  153.1
-      2 hidden states            4           -51.2  121.5  chosen
-      3 hidden states            9           -48.7  140.5
-
-    Hidden states
-      State     Loss  Share of time  Mean stay
-      good    <0.01%         69.17%      8.6 s
-      bad    >99.99%         30.83%      3.8 s
-
-    Bad spells
-      Typical length  3.8 s on average
-      How often       once every 12.4 s
-      Labeled         4 in this log (joined from 6)
-
-    Likely bad spells
-      First  Last  Length      Lost
-         43    69    27 s  21 of 27
-         78    83     6 s    6 of 6
-         99   101     3 s    3 of 3
-        120   120     1 s    1 of 1  may be longer
-
-    Lessons of 20 s, interrupted by 3 lost probes in a row (3 s)
-                                Interrupted        Uninterrupted lessons
-      Estimate                  once every 22.8 s  29.98%
-      If loss were independent  once every 49.3 s  66.97%
-      Seen in this log          5 times in 2 min   3 of 6
-      The log is shorter than 10 lessons, so the estimate is rough.
-
-    """
-
-  options = "--lesson 20s --join 5s"
-  log = ragged_log()
-  expect report_of(options, log) == expected
+  // The stretch from 74 to 75 is within 5 s of the spells on both sides.
+  expect listed_spells(report) == [(43, 69), (78, 83), (99, 101), (120, 120)]
+  expect report == saved("ragged_opening") + "\n" + saved("ragged_joined")
 }
 
 test "a stretch that's as long as --dropout is a spell" {
-  expected = """
-    Log
-      Probes        120, numbered 1 to 120 (2 min)
-      Lost          37 (30.83%)
-      Repeats       0
-      Late replies  0
-      Logger off    never
-
-    Models (the lowest BIC wins)
-      Model             Parameters  Log-likelihood    BIC
-      independent loss           1           -74.1  153.1
-      2 hidden states            4           -51.2  121.5  chosen
-      3 hidden states            9           -48.7  140.5
-
-    Hidden states
-      State     Loss  Share of time  Mean stay
-      good    <0.01%         69.17%      8.6 s
-      bad    >99.99%         30.83%      3.8 s
-
-    Bad spells
-      Typical length  3.8 s on average
-      How often       once every 12.4 s
-      Labeled         8 in this log
-
-    Likely bad spells
-      First  Last  Length    Lost
-         43    49     7 s  7 of 7
-         54    59     6 s  6 of 6
-         62    69     8 s  8 of 8
-         74    75     2 s  2 of 2
-         78    83     6 s  6 of 6
-         94    95     2 s  2 of 2
-         99   101     3 s  3 of 3
-        120   120     1 s  1 of 1  may be longer
-
-    Lessons of 20 s, interrupted by 2 lost probes in a row (2 s)
-                                Interrupted        Uninterrupted lessons
-      Estimate                  once every 16.8 s  16.27%
-      If loss were independent  once every 15.2 s  21.38%
-      Seen in this log          7 times in 2 min   3 of 6
-      The log is shorter than 10 lessons, so the estimate is rough.
-
-    """
-
-  options = "--lesson 20s --dropout 2s"
-  log = ragged_log()
-  expect report_of(options, log) == expected
+  report = report_of("--lesson 20s --dropout 2s", ragged_log())
+  expect listed_spells(report).has((74, 75)) and listed_spells(report).has((94, 95))
+  expect report == saved("ragged_opening") + "\n" + saved("ragged_dropout_2s")
 }
 
 test "a stretch that's too short for a spell only adds losses to its hour" {
