@@ -1,0 +1,45 @@
+// How a log's lines are read and counted, and which are refused.
+import server/scenarios { CommandResult }
+import ../main { report_of, run }
+
+with scenarios
+
+const untidy_log = "# Monday\n2 ok\n1 ok\r\n3 lost\n2 ok\n\n4 lost\n3 ok\n605 ok"
+
+test "repeats, late replies and time off aren't counted as probes or as loss" {
+  expected = """
+    Log
+      Probes        5, numbered 1 to 605 (5 s)
+      Lost          1 (20.00%)
+      Repeats       2
+      Late replies  1
+      Logger off    10 min
+
+    """
+
+  expect report_of("", untidy_log).starts_with(expected)
+  expect report_of("--interval 1m", untidy_log).contains("Logger off    10 h\n")
+}
+
+test "a log gives the same report from a file as from standard input" {
+  expect run("log", "", files: [("log", untidy_log)]) == run(each("", "-"), untidy_log)
+}
+
+test "a bad log is refused, with no report" {
+  expect run("", "1 ok\n\n2 lo")
+    == CommandResult { exit_code: 1, stderr: "lossburst: line 3: a result is \"ok\" or \"lost\"\n" }
+
+  expect run("", "# nothing\n")
+    == CommandResult { exit_code: 1, stderr: "lossburst: the log has no probes\n" }
+  expect run("x", "")
+    == CommandResult { exit_code: 2, stderr: "lossburst: \"x\": no such file or folder\n" }
+}
+
+test "a bad line stops the run, wherever it is" {
+  before = each("", "1 ok\n# note\n")
+  bad_line = each("7", "7 ok 8 ok", "x lost", "7 late", "7 ok # rain\r8 lost")
+  after = each("", "\n9 ok\n")
+  refusal = run("", "{before}{bad_line}{after}")
+  expect refusal.exit_code == 1 and refusal.stdout == ""
+  expect refusal.stderr.starts_with("lossburst: line {before.count("\n") + 1}: ")
+}
