@@ -111,6 +111,18 @@ test "--all-spells lists the joined spells, and ten or fewer need no short list"
   expect listed_spells(short_list) == [(11, 77), (101, 167), (191, 257), (281, 322), (351, 373)]
 }
 
+test "--all-spells lists spells that were joined, and those that time off kept apart" {
+  log = session(1, 58, n => n is 11..=18 | 22..=27 | 51..=57) + session(60, 380, n => {
+    n is 62..=69 | 101..=110 | 131..=136 | 161..=167 | 191..=199
+      or n is 221..=231 | 251..=257 | 281..=288 | 311..=322 | 351..=356
+  })
+
+  report = report_of("--lesson 20s --all-spells --join 10s", log)
+  expect listed_spells(report).size == 12
+  expect listed_spells(report)[..3] == [(11, 27), (51, 57), (62, 69)]
+  expect report == saved("joined_all_spells")
+}
+
 // All but the count and the list of spells.
 fn other_figures(report: Str) -> List<Text> {
   report.split_text("\n\n")

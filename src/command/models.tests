@@ -2,6 +2,7 @@
 import server/scenarios
 import ../main { report_of }
 import ./logs { bunched_log, scattered_log, session }
+import ./reports { saved }
 
 with scenarios
 
@@ -31,4 +32,30 @@ test "losses just after the logger starts aren't stretched into its time off" {
   length = text.lines().first_where(row => row.starts_with("  Typical length")) else ""
   expect length.ends_with(" s on average")
   expect length.words().get(2)?.to_float() is some(seconds) and 9.0 <= seconds <= 11.0
+}
+
+// An x is a lost probe.
+const choppy_bursts = """
+  ......................xxx.x.xxxx..xxx.xx...xxx.xxx
+  .xx..xx...........................................
+  ..........................x.x.x.x..x...xxxxxxx.xx.
+  x.................................................
+  ..................................................
+  ..................................................
+  ....................x.xxxxxx.xx..x................
+  ..xx..................xxx..............xx.x..xx.xx
+  x.x....xxxx.......................................
+  .xx...xxx.x..x..x........................xxxxxxx..
+  """
+
+test "an outage that nobody saw begin or end has a state of its own, and leaves the bursts short" {
+  results = choppy_bursts.replace("\n", "")
+  log = session(1, 500, n => results[n - 1] == 'x')
+    + session(701, 760, _ => true)
+    + session(961, 1020, _ => true)
+    + session(1221, 1260, _ => false)
+  report = report_of("--lesson 20s", log)
+  expect report.contains("  bad     60.44%         20.30%     15.7 s\n")
+  expect report.contains("  bad    >99.99%         18.18%    6.1 min\n")
+  expect report == saved("outage_between_time_off")
 }

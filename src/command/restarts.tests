@@ -50,6 +50,12 @@ test "logs that were joined out of order, and given twice, aren't a restart" {
   expect report_of("", log).starts_with(expected)
 }
 
+test "a bad line is named, and not a restart that came before it" {
+  refusal = run("", "1 lost\n700 ok\n1 ok\n\n701 late\n")
+  expect refusal.exit_code == 1 and refusal.stdout == ""
+  expect refusal.stderr.starts_with("lossburst: line 5: ")
+}
+
 // With so few numbers, most generated logs have lines that disagree.
 type FewNumbers = Int where 0 <= it < 6
 

@@ -36,6 +36,14 @@ test "hours alone are kept on every day, and days alone at every hour" {
   }
 }
 
+test "if --hours is given twice, the last one counts" {
+  options = "--hours 13:00-15:00 --interval 10m --lesson 30m --dropout 10m "
+    + "--clock 0=2027-02-01T09:30 --hours 09:00-12:00 --by-hour"
+  report = report_of(options, session(0, 23, n => n is 4 | 10 | 11 | 19))
+  expect report.contains("Chosen hours\n  Probes    15 (2.5 h)\n")
+  expect report == saved("hours_given_twice")
+}
+
 test "hours may overlap and run past midnight, and so may their lessons" {
   options = "--interval 60m --lesson 120m --dropout 60m --clock 1=2027-02-06T20:00 "
     + "--hours 22:00-02:00,21:00-24:00 --days sun-mon --by-hour"
@@ -74,6 +82,7 @@ test "a log is refused for what's wrong in the hours left out, or if nothing is 
     ("1=2027-02-01T08:00", "1 lost\n700 ok\n1 ok\n3601 ok\n3602 ok\n", 1, "restarted"),
     ("1=2027-02-01T08:00", "1 late\n3601 ok\n", 1, "line 1: "),
     ("1=1970-01-01T00:00", "0 ok\n32401 ok\n", 2, "--clock puts probe 0 outside"),
+    ("1=1970-01-01T00:00", "0 ok\n1 ok\n", 2, "--clock puts probe 0 outside the years 1970"),
     ("1=1970-01-01T00:00", "0 ok\n", 2, "--clock puts probe 0 outside"),
     ("1=1970-01-01T00:00", "0 ok\n1 late\n", 1, "line 2: "),
     ("1=2027-02-01T15:00", "1 ok\n2 lost\n3 ok\n", 1, "the chosen hours have no probes"),

@@ -2,6 +2,7 @@
 import server/scenarios
 import ../main { report_of }
 import ./logs { session }
+import ./reports { saved }
 
 with scenarios
 
@@ -73,4 +74,5 @@ test "a stretch that's too short for a spell doesn't time the others" {
   log = session(1, 200, n => 10 <= n % 20 <= 11) + session(1001, 1008, _ => true)
   expect report_of("--dropout 2s", log).count("unknown") == 0
   expect report_of("--dropout 3s", log).count("unknown") == 5
+  expect report_of("--lesson 20s", log) == saved("untimed_outage")
 }
