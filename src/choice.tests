@@ -1,5 +1,3 @@
-import ./likelihood
-import ./runs
 import ./samples
 
 fn fits_with(log_likelihoods: [F64; 3]) -> List<Fit> {
@@ -21,7 +19,6 @@ test "a tie goes to independent loss" { expect best(fits_with([-1.0, -1.0, -1.0]
 test "the choice has as many states as the link that made the log" {
   truth = each(samples.steady, samples.bursty, samples.stormy)
   log = samples.log_of(truth, 30_000, each(4, 5))
-  loss = F64(log.count(probe => probe.is_lost)) / F64(log.size)
-  fits = fit.each_size(likelihood.plan(runs.of(log)), loss)
+  fits = samples.fits_of(log)
   expect fits[best(fits, log.size)].link.states.size == truth.states.size
 }

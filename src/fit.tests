@@ -1,12 +1,6 @@
 import ./probes { Probe }
 import ./runs { Run }
-import ./samples
-
-fn plan_of(log: [Probe]) -> Plan { likelihood.plan(runs.of(log)) }
-
-fn fits_of(log: [Probe]) -> List<Fit> {
-  each_size(plan_of(log), F64(log.count(probe => probe.is_lost)) / F64(log.size))
-}
+import ./samples { fits_of, plan_of }
 
 test "the slope is what a small move shows" (seed: Int, log: List<(Outcome, u8)>) {
   var pieces = log.map(((outcome, more)) => Run { outcome, length: Int(more) + 1 })

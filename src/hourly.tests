@@ -2,7 +2,7 @@ import time
 import ./clock { Anchor }
 import ./findings
 import ./runs { Outcome }
-import ./samples
+import ./samples { has_dropout }
 
 type Few = Int where 1 <= it <= 6
 
@@ -26,23 +26,18 @@ fn plain_hourly(outcomes: [Outcome], labeled: [Spell], lesson: Lesson, clock: Lo
     hours.spells[hour] += labeled.count(spell => spell.first == number)
 
     follows_loss = outcomes.get(number - 1) == :lost
-    if not follows_loss and has_dropout(outcomes[number..].first_items(lesson.dropout), lesson) {
-      hours.interruptions[hour] += 1
-    }
+    next = outcomes[number..].first_items(lesson.dropout)
+    if not follows_loss and has_dropout(next, lesson.dropout) { hours.interruptions[hour] += 1 }
 
     window = outcomes[number..].first_items(lesson.length)
     is_first = (due - clock.interval).round_down(1h) != due.round_down(1h)
     if is_first and window.size == lesson.length and not window.has(:off) {
       hours.lessons[hour] += 1
-      if not has_dropout(window, lesson) { hours.uninterrupted_lessons[hour] += 1 }
+      if not has_dropout(window, lesson.dropout) { hours.uninterrupted_lessons[hour] += 1 }
     }
   }
 
   hours
-}
-
-fn has_dropout(outcomes: [Outcome], lesson: Lesson) -> Bool {
-  outcomes.split_where(outcome => outcome != :lost).any(losses => losses.size >= lesson.dropout)
 }
 
 test "each hour's counts are those that a plain version gives" (

@@ -1,28 +1,7 @@
 import ./runs { Outcome }
-import ./samples
+import ./samples { spells_at }
 
 type Few = Int where 1 <= it <= 4
-
-// Each stretch of marked probe numbers is a spell. Probe number i had outcomes[i].
-fn spells_at(marks: [Bool], outcomes: [Outcome]) -> List<Spell> {
-  var found = List<Spell>(), first = 0
-  for stretch in marks.split_where(is_marked => not is_marked) {
-    end = first + stretch.size
-    if end > first {
-      found.push(Spell {
-        first,
-        last: end - 1,
-        lost: outcomes[first..end].count(outcome => outcome == :lost),
-        is_start_seen: outcomes.get(first - 1) is some(:answered | :lost),
-        is_end_seen: outcomes.get(end) is some(:answered | :lost),
-      })
-    }
-
-    first = end + 1
-  }
-
-  found
-}
 
 // Also marks each number that's in a short gap between two marks, unless the gap has time off.
 fn with_gaps_marked(marks: [Bool], outcomes: [Outcome], max_gap: Int) -> List<Bool> {

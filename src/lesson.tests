@@ -1,6 +1,6 @@
 import ./model { State }
 import ./runs { Outcome }
-import ./samples
+import ./samples { has_dropout }
 
 test probes_in {
   3s, 1s    => 3
@@ -10,14 +10,6 @@ test probes_in {
 }
 
 type Few = Int where 1 <= it <= 5
-
-fn has_dropout(outcomes: [Outcome], dropout: Int) -> Bool {
-  for start in 0..=outcomes.size - dropout {
-    if outcomes[start..start + dropout].all(outcome => outcome == :lost) { return true }
-  }
-
-  false
-}
 
 fn chance_of(link: Model, outcomes: [Outcome]) -> F64 {
   var total = 0.0

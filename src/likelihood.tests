@@ -12,23 +12,28 @@ test "a short log's chance is the sum over every path" (seed: Int, middle: [Outc
   expect plan(log).log_likelihood(link).is_near(expected.ln(), 1e-10)
 }
 
-test "a long log's chance is what one probe at a time gives" (seed: Int, log: List<(Outcome, u8)>) {
-  link = samples.random_model(seed)
-  var chances = link.shares(), expected = 0.0
-  for (outcome, more) in log {
+fn probe_by_probe(link: Model, outcomes: [Outcome]) -> F64 {
+  var chances = link.shares(), log_likelihood = 0.0
+  for batch in outcomes.chunks(256) {
     // Adding each probe straight to a large total would gather too much rounding error.
     var subtotal = 0.0
-    for _ in 0..=more {
+    for outcome in batch {
       chances = link.step(outcome).forward(chances)
       subtotal += chances.sum().ln()
       chances = matrix.normalized(chances)
     }
 
-    expected += subtotal
+    log_likelihood += subtotal
   }
 
-  planned = plan(log.map(((outcome, more)) => Run { outcome, length: Int(more) + 1 }))
-  expect planned.log_likelihood(link).is_near(expected, 1e-7)
+  log_likelihood
+}
+
+test "a long log's chance is what one probe at a time gives" (seed: Int, log: List<(Outcome, u8)>) {
+  link = samples.random_model(seed)
+  drawn = log.map(((outcome, more)) => Run { outcome, length: Int(more) + 1 })
+  outcomes = drawn.flat_map(run => List.filled(run.length, run.outcome))
+  expect plan(drawn).log_likelihood(link).is_near(probe_by_probe(link, outcomes), 1e-7)
 }
 
 // The drawn logs above are too short to have their runs paired.
@@ -37,16 +42,9 @@ test "a log of many scattered runs has the chance that one probe at a time gives
   var rng = random.new(seed)
   outcomes = List.filled_by(50_000, _ => Outcome.all[rng.below(3)])
   link = samples.random_model(seed)
-  var chances = link.shares(), expected = 0.0
-  for outcome in outcomes {
-    chances = link.step(outcome).forward(chances)
-    expected += chances.sum().ln()
-    chances = matrix.normalized(chances)
-  }
-
   log = runs.of(samples.probes_of(outcomes))
   expect 1024 < plan(log).factors.size < log.size
-  expect plan(log).log_likelihood(link).is_near(expected, 1e-6)
+  expect plan(log).log_likelihood(link).is_near(probe_by_probe(link, outcomes), 1e-6)
 }
 
 test "a long time off is no evidence, and makes the two sides independent" (seed: Int) {

@@ -1,9 +1,12 @@
-// Logs and models that several modules' tests share.
+// Logs, models and plain versions that several modules' tests share.
 import random
 import ./clock { Anchor, LogClock }
+import ./fit { Fit }
+import ./likelihood { Plan }
 import ./model { Model, State }
 import ./probes { Probe }
 import ./runs { Outcome }
+import ./spells { Spell }
 
 // The log in which probe number i had outcomes[i].
 pub fn probes_of(outcomes: [Outcome]) -> List<Probe> {
@@ -18,6 +21,42 @@ pub fn probes_of(outcomes: [Outcome]) -> List<Probe> {
 // `anchor` is written as it is after --clock.
 pub fn clock_at(anchor: Str, interval: Duration) -> LogClock {
   LogClock { anchor: Anchor.read(anchor) else panic("the test's clock is valid"), interval }
+}
+
+pub fn plan_of(log: [Probe]) -> Plan { likelihood.plan(runs.of(log)) }
+
+pub fn fits_of(log: [Probe]) -> List<Fit> {
+  fit.each_size(plan_of(log), F64(log.count(probe => probe.is_lost)) / F64(log.size))
+}
+
+// This many probes in a row were lost.
+pub fn has_dropout(outcomes: [Outcome], dropout: Int) -> Bool {
+  for start in 0..=outcomes.size - dropout {
+    if outcomes[start..start + dropout].all(outcome => outcome == :lost) { return true }
+  }
+
+  false
+}
+
+// Each stretch of marked probe numbers is a spell. Probe number i had outcomes[i].
+pub fn spells_at(marks: [Bool], outcomes: [Outcome]) -> List<Spell> {
+  var found = List<Spell>(), first = 0
+  for stretch in marks.split_where(is_marked => not is_marked) {
+    end = first + stretch.size
+    if end > first {
+      found.push(Spell {
+        first,
+        last: end - 1,
+        lost: outcomes[first..end].count(outcome => outcome == :lost),
+        is_start_seen: outcomes.get(first - 1) is some(:answered | :lost),
+        is_end_seen: outcomes.get(end) is some(:answered | :lost),
+      })
+    }
+
+    first = end + 1
+  }
+
+  found
 }
 
 // A model of one to three states, all of whose chances are drawn at random.

@@ -55,21 +55,9 @@ test "a spell is a whole stretch of marked probes, with its own losses" (
   outcomes = log.map(((outcome, _)) => outcome)
   is_inside = log.map(((outcome, mark)) => mark and outcome != :off)
 
-  var expected = List<Spell>(), first = 0
-  for stretch in is_inside.split_where(inside => not inside) {
-    end = first + stretch.size
-    if end > first {
-      lost = outcomes[first..end].count(outcome => outcome == :lost)
-      is_start_seen = outcomes.get(first - 1) is some(:answered | :lost)
-      is_end_seen = outcomes.get(end) is some(:answered | :lost)
-      expected.push(Spell { first, last: end - 1, lost, is_start_seen, is_end_seen })
-    }
-
-    first = end + 1
-  }
-
   probes = samples.probes_of(outcomes)
-  expect group(probes, probes.map(probe => is_inside[probe.number])) == expected
+  expect group(probes, probes.map(probe => is_inside[probe.number]))
+    == samples.spells_at(is_inside, outcomes)
 }
 
 test "time off splits a spell, and cuts both parts short" {
