@@ -8,16 +8,15 @@ import ./climb { Point }
 import ./likelihood { Plan }
 import ./matrix { Matrix, Vector }
 import ./model { Model, State }
+import ./odds { chance_of, log_odds_of, max_log_odds, odds_of }
 import ./runs { Outcome }
+import ./starts
 
 // The states are in order of their loss, lowest first.
 pub data Fit { link: Model, log_likelihood: F64 }
 
 // This is far less log-likelihood than could matter to a choice between models.
 const tolerance = 1e-4
-
-// Odds stay within about a trillion to one, so that no log is impossible and no state is a trap.
-const max_log_odds = 28.0
 
 // Returns the best model that's found with one state, with two and with three.
 pub fn each_size(plan: Plan, loss: F64) -> List<Fit> {
@@ -38,7 +37,7 @@ pub fn each_size(plan: Plan, loss: F64) -> List<Fit> {
 
   var parent = independent
   while fits.size < matrix.size {
-    peaks = parallel.map(starts_from(parent), start => refine(plan, start))
+    peaks = parallel.map(starts.with_one_more_state(parent), start => refine(plan, start))
     fits.push(likeliest(parallel.map(peaks, peak => held_to_logged_time(plan, peak.link))))
     parent = likeliest(peaks).link
   }
@@ -50,64 +49,9 @@ fn likeliest(fits: [Fit]) -> Fit {
   fits.max_by(fit => fit.log_likelihood) else panic("there's always a start")
 }
 
-// A climb only finds the nearest peak, so it's tried from several models that have one more state.
-// Each splits one of the states in two, with a new part that's lossier and lasts for some time.
-fn starts_from(link: Model) -> List<Model> {
-  var starts = List<Model>()
-  for state in 0..link.states.size {
-    for stay in [2.0, 20.0, 200.0, 5000.0] {
-      for log_odds_apart in [1.5, 5.0] { starts.push(split(link, state, stay, log_odds_apart)) }
-    }
-  }
-
-  // If longer troubles have the bad state, any rare dropouts are left in the good one. They barely
-  // raise its loss, so no split by loss may reach them. This start gives them the new state.
-  if link.states.size > 1 {
-    var with_dropouts = split(link, 0, 5.0, 0.0, time_in_part: 0.002)
-    with_dropouts.states[link.states.size].loss = 0.99
-    starts.push(with_dropouts)
-  }
-
-  starts
-}
-
-// `time_in_part` is the time that the link spends in the new part, for each probe in its parent.
-fn split(
-  link: Model,
-  parent: Int,
-  stay: F64,
-  log_odds_apart: F64,
-  time_in_part: F64 = 0.1,
-) -> Model {
-  // A state that's fitted at an extreme has no slope left to climb, so it's drawn back first.
-  var states = link.states.map(state => State {
-    loss: state.loss.clamp(1e-4, 0.99),
-    moves: state.moves.map(chance => max(chance, 1e-6)) + [1e-6],
-  })
-
-  log_odds = log_odds_of(states[parent].loss)
-  var child = State {
-    loss: chance_of(log_odds + 0.7 * log_odds_apart),
-    moves: states[parent].moves,
-  }
-
-  child.moves[states.size] = child.moves[parent]
-  child.moves[parent] = 1.0 / stay
-  states[parent].loss = chance_of(log_odds - 0.3 * log_odds_apart)
-  states[parent].moves[states.size] = time_in_part / stay
-  states.push(child)
-
-  for edit state in states {
-    total = state.moves.sum()
-    for edit chance in state.moves { chance /= total }
-  }
-
-  Model { states }
-}
-
 fn refine(plan: Plan, start: Model) -> Fit {
   peak = climb.to_peak(coordinates_of(start), tolerance, at => survey(plan, at))
-  Fit { link: sorted_by_loss(model_at(peak.at)), log_likelihood: peak.height }
+  Fit { link: model_at(peak.at).sorted_by_loss(), log_likelihood: peak.height }
 }
 
 // If losses touch time off or an end of the log, the likeliest model explains them by long bad
@@ -162,7 +106,7 @@ fn resized(link: Model, tally: Tally, paced_by: fn([Int]) -> List<Int>) -> Model
     State { loss, moves }
   })
 
-  sorted_by_loss(Model { states })
+  Model { states }.sorted_by_loss()
 }
 
 // Given the log, how many of each move the link is expected to have made, and how many probes are
@@ -238,16 +182,3 @@ fn model_at(at: [F64]) -> Model {
 
   Model { states }
 }
-
-fn sorted_by_loss(link: Model) -> Model {
-  order = List.filled_by(link.states.size, i => i).sorted_by(i => link.states[i].loss)
-  states = order.map(i => {
-    State { loss: link.states[i].loss, moves: order.map(j => link.states[i].moves[j]) }
-  })
-
-  Model { states }
-}
-
-fn odds_of(log_odds: F64) -> F64 { log_odds.clamp(-max_log_odds, max_log_odds).exp() }
-fn chance_of(log_odds: F64) -> F64 { 1.0 / (1.0 + odds_of(-log_odds)) }
-fn log_odds_of(chance: F64) -> F64 { (chance / (1.0 - chance)).ln() }

@@ -50,6 +50,14 @@ pub fn Model.mean_stay(self, state: Int) -> F64 {
   1.0 / leaving
 }
 
+// The same model, with the state that loses least first.
+pub fn Model.sorted_by_loss(self) -> Model {
+  order = List.filled_by(@states.size, i => i).sorted_by(i => @states[i].loss)
+  states =
+    order.map(i => State { loss: @states[i].loss, moves: order.map(j => @states[i].moves[j]) })
+  Model { states }
+}
+
 // The link goes through the states of `route` and back to the first, this often for each probe.
 pub data RoundTrip { route: List<Int>, rate: F64 }
 
