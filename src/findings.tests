@@ -79,6 +79,7 @@ fn with_outage(log: [Probe], at: Int, sessions: Int, length: Int, off: Int) -> L
   lines + log[at..].map(probe => Probe { ..probe, number: number + probe.number - at })
 }
 
+// This needs the way `same_stays` of holding a model to the logged time.
 test "an outage beside time off, or an end of the log, leaves the other bursts as they were" {
   seed = each(0..24)
   var rng = random.new(seed)

@@ -1,5 +1,5 @@
 import ./probes { Probe }
-import ./runs { Run }
+import ./runs { Outcome, Run }
 import ./samples { fits_of, plan_of }
 
 test "the slope is what a small move shows" (seed: Int, log: List<(Outcome, u8)>) {

@@ -2,7 +2,7 @@
 import server/scenarios
 import ../main { report_of }
 import ./logs { bunched_log, scattered_log, session }
-import ./reports { saved }
+import ./reports { cells_after, saved }
 
 with scenarios
 
@@ -34,6 +34,14 @@ test "losses just after the logger starts aren't stretched into its time off" {
   expect length.words().get(2)?.to_float() is some(seconds) and 9.0 <= seconds <= 11.0
 }
 
+// Holding this model to the logged time in any way but `same_pace` gives -153.1 at best.
+test "a link that only changed while the logger was off gets its likeliest three states" {
+  log = session(0, 119, n => n % 7 is 1 | 2 | 4)
+    + session(10_120, 10_239, _ => true)
+    + session(20_240, 20_359, n => (n - 20_240) % 7 is 1 | 2 | 4)
+  expect cells_after("3 hidden states", report_of("", log))[1] == "-152.7"
+}
+
 // An x is a lost probe.
 const choppy_bursts = """
   ......................xxx.x.xxxx..xxx.xx...xxx.xxx
@@ -48,6 +56,7 @@ const choppy_bursts = """
   .xx...xxx.x..x..x........................xxxxxxx..
   """
 
+// This needs the way `rarer_unseen` of holding a model to the logged time.
 test "an outage that nobody saw begin or end has a state of its own, and leaves the bursts short" {
   results = choppy_bursts.replace("\n", "")
   log = session(1, 500, n => results[n - 1] == 'x')
