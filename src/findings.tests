@@ -1,8 +1,11 @@
 import random
+import ./probes { Probe }
 import ./report
 import ./samples
 
 const short_lesson = Lesson { length: 60, dropout: 3 }
+
+fn findings_of(lines: [Probe]) -> Findings { of(merged_log.of(lines), short_lesson) }
 
 test "repeating and shuffling the lines changes nothing that's found" (seed: Int) {
   log = samples.log_of(samples.bursty, 2000, seed)
@@ -11,8 +14,8 @@ test "repeating and shuffling the lines changes nothing that's found" (seed: Int
   untidy.extend(rng.sample(log, 300).map(probe => Probe { ..probe, is_lost: true }))
   rng.shuffle(edit untidy)
 
-  expected = of(log, short_lesson)
-  found = of(untidy, short_lesson)
+  expected = findings_of(log)
+  found = findings_of(untidy)
   expect found.counts.repeats == 600
   expect Findings { ..found, counts: Counts { ..found.counts, repeats: 0, late_replies: 0 } }
     == expected
@@ -23,8 +26,8 @@ test "time off doesn't make a steady link look lossy or bursty" {
   gap = each(1, 600, 1 << 55)
   spread = log.map(probe => Probe { ..probe, number: probe.number + probe.number / 100 * gap })
 
-  expected = of(log, short_lesson)
-  found = of(spread, short_lesson)
+  expected = findings_of(log)
+  found = findings_of(spread)
   expect found.counts.off() == 99 * gap
   expect found.link() == expected.link()
   expect found.chosen == 0
@@ -61,7 +64,7 @@ test "every model loses just as much as the log did, wherever the time off falls
   sessions: [Session; 4],
   seed: Int,
 ) {
-  found = of(log_of_sessions(sessions, seed), short_lesson)
+  found = findings_of(log_of_sessions(sessions, seed))
   for fit in found.fits {
     long_run_loss = fit.link.step(:lost).forward(fit.link.shares()).sum()
     expect long_run_loss.is_near(found.counts.loss(), 1e-9)
@@ -87,8 +90,8 @@ test "an outage beside time off, or an end of the log, leaves the other bursts a
   off = [0, 100, 86_400, 1 << 50][seed % 4]
   lines = with_outage(log, 7500 * (seed % 3), rng.between(1, 10), rng.between(600, 5000), off)
 
-  expected = of(log, short_lesson).link()
-  found = of(lines, short_lesson)
+  expected = findings_of(log).link()
+  found = findings_of(lines)
   for state in 0..2 {
     expect (found.link().mean_stay(state) / expected.mean_stay(state)).is_near(1.0, 0.1)
   }
@@ -126,7 +129,7 @@ test "a figure is unknown just if it rests on spells that nobody saw begin or en
   visits: [Visit; 3],
 ) {
   lines = log_of_visits(visits)
-  found = of(lines, short_lesson)
+  found = findings_of(lines)
   is_unseen = not found.spells.is_empty() and found.spells.all(spell => {
     not lines.any(line => line.number == spell.first - 1 or line.number == spell.last + 1)
   })
@@ -152,7 +155,7 @@ test "if the link only changed while the logger was off, no time depends on for 
   times = [max(off, 1), 20].map(doublings => {
     visits =
       is_dead.map(dead => Visit { weather: if dead { :dead } else { :clear }, off: doublings })
-    text = report.write(of(log_of_visits(visits), short_lesson), 1s, false)
+    text = report.write(findings_of(log_of_visits(visits)), 1s, false)
 
     // These are the mean stays, the typical length, and the rates of spells and of interruptions.
     var cells = List<Text>()
@@ -174,7 +177,7 @@ test "if the link only changed while the logger was off, no time depends on for 
 test "the spells are labeled by the model that's chosen" {
   (truth, chosen, other) = each((samples.bursty, 1, 0), (samples.stormy, 2, 1))
   log = samples.log_of(truth, 10_000, 4)
-  found = of(log, short_lesson)
+  found = findings_of(log)
   expect found.chosen == chosen
   expect found.spells == spells.without_blips(spells.label(found.fits[chosen].link, log), 3)
   expect found.spells != spells.without_blips(spells.label(found.fits[other].link, log), 3)
@@ -191,7 +194,7 @@ test "any log gets a report whose figures make sense" (stretches: [Stretch; 6]) 
     }
   }
 
-  found = of(lines, short_lesson)
+  found = findings_of(lines)
   expect found.fits.all(fit => -1e9 < fit.log_likelihood < 1e-9)
   expect found.link().shares().sum().is_near(1.0, 1e-9)
   text = report.write(found, 1s, true)

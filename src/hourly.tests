@@ -53,15 +53,16 @@ test "each hour's counts are those that a plain version gives" (
   anchor = Anchor { number: 9, due: Moment.from_seconds(1_801_440_000 + Int(seconds)) }
   for interval in [7m, 20m, 1h, 150m, 24h] {
     clock = LogClock { anchor, interval }
-    expect of(lines.reversed() + lines, labeled, lesson, clock)
+    expect of(merged_log.of(lines.reversed() + lines), labeled, lesson, clock)
       == plain_hourly(outcomes, labeled, lesson, clock)
   }
 }
 
 test "the hours add up to the report's own totals" {
   lines = samples.log_of(samples.stormy, 10_000, 4).filter(probe => probe.number % 100 < 90)
-  found = findings.of(lines, Lesson { length: 45, dropout: 3 })
-  hours = of(lines, found.spells, found.lesson, samples.clock_at("0=2027-02-01T09:00", 1m))
+  log = merged_log.of(lines)
+  found = findings.of(log, Lesson { length: 45, dropout: 3 })
+  hours = of(log, found.spells, found.lesson, samples.clock_at("0=2027-02-01T09:00", 1m))
   expect hours.probes.sum() == found.counts.probes and hours.lost.sum() == found.counts.lost
   expect hours.spells.sum() == found.spells.size and found.spells.size > 0
   expect hours.interruptions.sum() == found.record.interruptions
@@ -71,7 +72,7 @@ test "a log that begins partway through an hour has no lesson there, however it'
   first = each(0, 1, Int.max_value() - 5)
   lines = List.filled_by(6, at => Probe { number: first + at, is_lost: at == 5 })
   clock = samples.clock_at("{first}=2027-02-01T09:30", 10m)
-  hours = of(lines, [], Lesson { length: 3, dropout: 1 }, clock)
+  hours = of(merged_log.of(lines), [], Lesson { length: 3, dropout: 1 }, clock)
   expect hours.lessons[9] == 0 and hours.lessons[10] == 1
   expect hours.interruptions[10] == 1 and hours.uninterrupted_lessons[10] == 0
 }

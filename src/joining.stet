@@ -2,10 +2,10 @@
 import ./probes { Probe, is_rising }
 import ./spells { Spell, are_apart, has_true_ends, has_true_losses, is_in_spell }
 
-// The log has a line for every number from `first` to `last`.
-pub spec fn is_logged(lines: [Probe], first: Int, last: Int) -> Bool {
+// The log has a probe for every number from `first` to `last`.
+pub spec fn is_logged(probes: [Probe], first: Int, last: Int) -> Bool {
   every number in first..=last {
-    any line in lines { line.number == number }
+    any probe in probes { probe.number == number }
   }
 }
 
@@ -14,42 +14,41 @@ spec fn is_inside(part: Spell, whole: Spell) -> Bool {
 }
 
 // The rule: this number is in a short gap from one spell to the next, all of which was logged.
-spec fn is_in_short_gap(labeled: [Spell], lines: [Probe], max_gap: Int, number: Int) -> Bool {
+spec fn is_in_short_gap(labeled: [Spell], probes: [Probe], max_gap: Int, number: Int) -> Bool {
   any at in 1..labeled.size {
     labeled[at - 1].last < number < labeled[at].first
       and labeled[at].first - labeled[at - 1].last - 1 <= max_gap
-      and is_logged(lines, labeled[at - 1].last + 1, labeled[at].first - 1)
+      and is_logged(probes, labeled[at - 1].last + 1, labeled[at].first - 1)
   }
 }
 
 // Joins each spell to the next, if there are at most `max_gap` probes between them. It never joins
 // across time off, which would label that as bad.
-pub fn of(labeled: [Spell], lines: [Probe], max_gap: Int) -> List<Spell> {
-  proved require are_apart(labeled)
+pub fn of(labeled: [Spell], probes: [Probe], max_gap: Int) -> List<Spell> {
+  proved require is_rising(probes), are_apart(labeled)
   proved require every spell in labeled {
-    is_logged(lines, spell.first, spell.last)
-      and has_true_ends(spell, lines)
-      and has_true_losses(spell, probes.merge(lines))
+    is_logged(probes, spell.first, spell.last)
+      and has_true_ends(spell, probes)
+      and has_true_losses(spell, probes)
   }
 
   // The joined spells are just the labeled ones and their short gaps.
   claim are_apart(result)
   claim every number: Int {
     is_in_spell(result, number)
-      == (is_in_spell(labeled, number) or is_in_short_gap(labeled, lines, max_gap, number))
+      == (is_in_spell(labeled, number) or is_in_short_gap(labeled, probes, max_gap, number))
   }
 
   claim every spell in result {
-    has_true_ends(spell, lines) and has_true_losses(spell, probes.merge(lines))
+    has_true_ends(spell, probes) and has_true_losses(spell, probes)
   }
 
   // No spell is dropped, split or counted twice.
   claim every part in labeled { result.count(whole => is_inside(part, whole)) == 1 }
 
   // The link is never blamed for time that the log says nothing about.
-  claim every spell in result { is_logged(lines, spell.first, spell.last) }
+  claim every spell in result { is_logged(probes, spell.first, spell.last) }
 
-  log = probes.merge(lines)
   var joined = List<Spell>()
   for at, spell in labeled {
     invariant are_apart(joined)
@@ -60,15 +59,15 @@ pub fn of(labeled: [Spell], lines: [Probe], max_gap: Int) -> List<Spell> {
     }
 
     invariant every whole in joined {
-      is_logged(lines, whole.first, whole.last)
-        and has_true_ends(whole, lines)
-        and has_true_losses(whole, log)
+      is_logged(probes, whole.first, whole.last)
+        and has_true_ends(whole, probes)
+        and has_true_losses(whole, probes)
     }
 
     invariant every number: Int {
       is_in_spell(joined, number)
         == (is_in_spell(labeled[..at], number)
-          or is_in_short_gap(labeled[..at], lines, max_gap, number))
+          or is_in_short_gap(labeled[..at], probes, max_gap, number))
     }
 
     invariant every part in labeled[..at] {
@@ -77,7 +76,7 @@ pub fn of(labeled: [Spell], lines: [Probe], max_gap: Int) -> List<Spell> {
 
     if edit joined.last() is some(earlier)
         and spell.first - earlier.last - 1 <= max_gap
-        and losses_between(log, earlier.last, spell.first) is some(lost) {
+        and losses_between(probes, earlier.last, spell.first) is some(lost) {
       earlier.last = spell.last
       earlier.lost += lost + spell.lost
       earlier.is_end_seen = spell.is_end_seen
@@ -103,19 +102,19 @@ proof fn inside_at_most_one(part: Spell, wholes: [Spell]) {
 
 // Counts the lost probes that are numbered between these two. Returns none if there's time off
 // between them.
-fn losses_between(log: [Probe], low: Int, high: Int) -> Int? {
-  proved require is_rising(log), low < high
-  claim (result is not none) == is_logged(log, low + 1, high - 1)
+fn losses_between(probes: [Probe], low: Int, high: Int) -> Int? {
+  proved require is_rising(probes), low < high
+  claim (result is not none) == is_logged(probes, low + 1, high - 1)
   claim if result is some(lost) {
-    lost == log.count(probe => probe.is_lost and low < probe.number < high)
+    lost == probes.count(probe => probe.is_lost and low < probe.number < high)
   }
 
-  start = log.partition_point(probe => probe.number <= low)
-  end = log.partition_point(probe => probe.number < high)
-  prove is_logged(log, low + 1, high - 1) == is_logged(log[start..end], low + 1, high - 1)
-  proof logged_just_if_full(log[start..end], low, high)
+  start = probes.partition_point(probe => probe.number <= low)
+  end = probes.partition_point(probe => probe.number < high)
+  prove is_logged(probes, low + 1, high - 1) == is_logged(probes[start..end], low + 1, high - 1)
+  proof logged_just_if_full(probes[start..end], low, high)
   if end - start < high - low - 1 { return none }
-  log[start..end].count(probe => probe.is_lost)
+  probes[start..end].count(probe => probe.is_lost)
 }
 
 proof fn logged_just_if_full(between: [Probe], low: Int, high: Int) {

@@ -30,7 +30,7 @@ test "joining gives the spells that marking their short gaps would" (
   // The lines are out of order and repeated, and every reply comes late.
   tidy = samples.probes_of(outcomes)
   lines = tidy.map(probe => Probe { ..probe, is_lost: true }) + tidy.reversed()
-  expect of(spells_at(marks, outcomes), lines, max_gap)
+  expect of(spells_at(marks, outcomes), probes.merge(lines), max_gap)
     == spells_at(with_gaps_marked(marks, outcomes, max_gap), outcomes)
 }
 

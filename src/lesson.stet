@@ -50,16 +50,16 @@ pub fn Lesson.chance_uninterrupted(self, link: Model) -> F64 {
 // What the log itself shows, with no model, as a check on the estimates.
 pub data Record { interruptions: Int, lessons: Int, uninterrupted_lessons: Int }
 
-pub spec fn Lesson.interruptions_in(self, log: [Run]) -> Int {
-  log.count(run => run.outcome == :lost and run.length >= @dropout)
+pub spec fn Lesson.interruptions_in(self, runs: [Run]) -> Int {
+  runs.count(run => run.outcome == :lost and run.length >= @dropout)
 }
 
 // Lessons are laid end to end in each stretch that the logger was on. What's left over isn't used.
-pub fn Lesson.record_in(self, log: [Run]) -> Record {
-  claim result.interruptions == @interruptions_in(log)
+pub fn Lesson.record_in(self, runs: [Run]) -> Record {
+  claim result.interruptions == @interruptions_in(runs)
 
   var lessons = 0, uninterrupted_lessons = 0, elapsed = 0, is_interrupted = false
-  for run in log {
+  for run in runs {
     if run.outcome == :off {
       (elapsed, is_interrupted) = (0, false)
       continue
@@ -79,6 +79,6 @@ pub fn Lesson.record_in(self, log: [Run]) -> Record {
     }
   }
 
-  interruptions = log.count(run => run.outcome == :lost and run.length >= @dropout)
+  interruptions = runs.count(run => run.outcome == :lost and run.length >= @dropout)
   Record { interruptions, lessons, uninterrupted_lessons }
 }

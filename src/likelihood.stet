@@ -44,9 +44,9 @@ fn Planner.power(edit self, outcome: Outcome, length: Length) -> Slot {
   if length % 2 == 0 { even } else { @product(even, Int(outcome)) }
 }
 
-pub fn plan(log: [Run]) -> Plan {
+pub fn plan(runs: [Run]) -> Plan {
   var planner = Planner {}, factors = List<Slot>()
-  for run in log { factors.push(planner.power(run.outcome, run.length)) }
+  for run in runs { factors.push(planner.power(run.outcome, run.length)) }
 
   while is_worth_pairing(factors) {
     factors = factors.chunks(2).map(pair => {

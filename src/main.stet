@@ -4,10 +4,11 @@
 import cli
 import io
 import ./clock { Anchor, LogClock }
-import ./findings { Counts }
+import ./findings
 import ./hourly { Hourly }
 import ./joining
 import ./lesson { Lesson, probes_in }
+import ./merged_log { Counts }
 import ./probes { Probe }
 import ./report
 import ./restarts
@@ -118,11 +119,12 @@ fn main() -> u8 {
   // The whole log is analyzed, or just its chosen hours if the options choose some.
   claim before findings.of(analyzed, _) {
     any cli.read<Options>(_) returned given {
-      any read_log(_, _) returned log {
+      any read_log(_, _) returned all_lines {
         if given.clock is some(anchor) and given.schedule() is some(chosen) {
-          analyzed == chosen.keep(log, LogClock { anchor, interval: given.interval })
+          analyzed
+            == merged_log.of(chosen.keep(all_lines, LogClock { anchor, interval: given.interval }))
         } else {
-          analyzed == log
+          analyzed == merged_log.of(all_lines)
         }
       }
     }
@@ -130,10 +132,10 @@ fn main() -> u8 {
 
   // Either way, "Log" is given the counts of the whole log, and a clock that covers all of it.
   claim before report.write(reported, _, _, dated_by, whole, _, _) {
-    any read_log(_, _) returned log {
-      findings.are_counts_of(whole else reported.counts, log)
+    any read_log(_, _) returned all_lines {
+      merged_log.are_counts_of(whole else reported.counts, all_lines)
         and if dated_by is some(times) {
-          every line in log { times.covers(line.number) }
+          every line in all_lines { times.covers(line.number) }
         }
     }
   }
@@ -145,7 +147,7 @@ fn main() -> u8 {
         any findings.of(analyzed, _) returned _ {
           any joining.of(labeled, logged, max_gap) returned wholes {
             labeled == reported.spells
-              and logged == analyzed
+              and logged == analyzed.probes
               and listed == wholes
               and max_gap == probes_in(gap, given.interval)
           }
@@ -191,7 +193,7 @@ fn main() -> u8 {
 
   var whole_log: Counts? = none
   if clock is some(times) and options.schedule() is some(chosen) {
-    whole_log = findings.count(lines)
+    whole_log = merged_log.of(lines).counts
     lines = chosen.keep(lines, times)
     if lines.is_empty() {
       return io.report(1, "lossburst: the chosen hours have no probes")
@@ -203,12 +205,13 @@ fn main() -> u8 {
     dropout: probes_in(options.dropout, options.interval),
   }
 
-  found = findings.of(lines, lesson)
+  log = merged_log.of(lines)
+  found = findings.of(log, lesson)
   joined =
-    options.join.map(gap => joining.of(found.spells, lines, probes_in(gap, options.interval)))
+    options.join.map(gap => joining.of(found.spells, log.probes, probes_in(gap, options.interval)))
   var by_hour: Hourly? = none
   if clock is some(times) and options.by_hour {
-    by_hour = hourly.of(lines, joined else found.spells, lesson, times)
+    by_hour = hourly.of(log, joined else found.spells, lesson, times)
   }
 
   text =

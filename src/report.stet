@@ -2,8 +2,9 @@
 import unicode { Align }
 import ./choice
 import ./clock { LogClock }
-import ./findings { Counts, Findings }
+import ./findings { Findings }
 import ./hourly { Hourly }
+import ./merged_log { Counts }
 import ./model { Model }
 import ./spells { Spell }
 import ./wording { date_and_time, percent, time_of }

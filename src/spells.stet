@@ -80,9 +80,9 @@ pub spec fn are_apart(spells: [Spell]) -> Bool {
   }
 }
 
-pub spec fn has_true_ends(spell: Spell, lines: [Probe]) -> Bool {
-  spell.is_start_seen == lines.any(line => line.number == spell.first - 1)
-    and spell.is_end_seen == lines.any(line => line.number == spell.last + 1)
+pub spec fn has_true_ends(spell: Spell, probes: [Probe]) -> Bool {
+  spell.is_start_seen == probes.any(probe => probe.number == spell.first - 1)
+    and spell.is_end_seen == probes.any(probe => probe.number == spell.last + 1)
 }
 
 pub spec fn has_true_losses(spell: Spell, probes: [Probe]) -> Bool {
