@@ -18,7 +18,7 @@ test "a tie goes to independent loss" { expect best(fits_with([-1.0, -1.0, -1.0]
 
 test "the choice has as many states as the link that made the log" {
   truth = each(samples.steady, samples.bursty, samples.stormy)
-  log = samples.log_of(truth, 30_000, each(4, 5))
-  fits = samples.fits_of(log)
-  expect fits[best(fits, log.size)].link.states.size == truth.states.size
+  probes = samples.played_probes(truth, 30_000, each(4, 5))
+  fits = samples.fits_of(probes)
+  expect fits[best(fits, probes.size)].link.states.size == truth.states.size
 }

@@ -1,6 +1,7 @@
 import time
 import ./clock { Anchor }
 import ./findings
+import ./probes { Line }
 import ./runs { Outcome }
 import ./samples { has_dropout }
 
@@ -47,7 +48,7 @@ test "each hour's counts are those that a plain version gives" (
   seconds: u16,
 ) {
   outcomes = stretches.flat_map(((outcome, count)) => List.filled(count, outcome)) + [Outcome.lost]
-  lines = samples.probes_of(outcomes)
+  lines = samples.lines_of(samples.probes_of(outcomes))
   labeled = spells.label(samples.bursty, probes.merge(lines))
   lesson = Lesson { length, dropout }
   anchor = Anchor { number: 9, due: Moment.from_seconds(1_801_440_000 + Int(seconds)) }
@@ -59,8 +60,8 @@ test "each hour's counts are those that a plain version gives" (
 }
 
 test "the hours add up to the report's own totals" {
-  lines = samples.log_of(samples.stormy, 10_000, 4).filter(probe => probe.number % 100 < 90)
-  log = merged_log.of(lines)
+  lines = samples.lines_of(samples.played_probes(samples.stormy, 10_000, 4))
+  log = merged_log.of(lines.filter(line => line.number % 100 < 90))
   found = findings.of(log, Lesson { length: 45, dropout: 3 })
   hours = of(log, found.spells, found.lesson, samples.clock_at("0=2027-02-01T09:00", 1m))
   expect hours.probes.sum() == found.counts.probes and hours.lost.sum() == found.counts.lost
@@ -70,7 +71,7 @@ test "the hours add up to the report's own totals" {
 
 test "a log that begins partway through an hour has no lesson there, however it's numbered" {
   first = each(0, 1, Int.max_value() - 5)
-  lines = List.filled_by(6, at => Probe { number: first + at, is_lost: at == 5 })
+  lines = List.filled_by(6, at => Line { number: first + at, is_lost: at == 5 })
   clock = samples.clock_at("{first}=2027-02-01T09:30", 10m)
   hours = of(merged_log.of(lines), [], Lesson { length: 3, dropout: 1 }, clock)
   expect hours.lessons[9] == 0 and hours.lessons[10] == 1

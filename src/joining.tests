@@ -1,3 +1,4 @@
+import ./probes { Line }
 import ./runs { Outcome }
 import ./samples { spells_at }
 
@@ -21,15 +22,15 @@ fn with_gaps_marked(marks: [Bool], outcomes: [Outcome], max_gap: Int) -> List<Bo
 }
 
 test "joining gives the spells that marking their short gaps would" (
-  log: [(Outcome, Bool); 30],
+  drawn: [(Outcome, Bool); 30],
   max_gap: Few,
 ) {
-  outcomes = log.map(((outcome, _)) => outcome)
-  marks = log.map(((outcome, mark)) => mark and outcome != :off)
+  outcomes = drawn.map(((outcome, _)) => outcome)
+  marks = drawn.map(((outcome, mark)) => mark and outcome != :off)
 
   // The lines are out of order and repeated, and every reply comes late.
-  tidy = samples.probes_of(outcomes)
-  lines = tidy.map(probe => Probe { ..probe, is_lost: true }) + tidy.reversed()
+  tidy = samples.lines_of(samples.probes_of(outcomes))
+  lines = tidy.map(line => Line { ..line, is_lost: true }) + tidy.reversed()
   expect of(spells_at(marks, outcomes), probes.merge(lines), max_gap)
     == spells_at(with_gaps_marked(marks, outcomes, max_gap), outcomes)
 }
@@ -37,17 +38,17 @@ test "joining gives the spells that marking their short gaps would" (
 test "time off keeps spells apart, however long a gap may be" {
   outcomes: List<Outcome> = [:lost, :answered, :answered, :answered, :lost]
   labeled = spells_at([true, false, false, false, true], outcomes)
-  lines = samples.probes_of(outcomes)
-  expect of(labeled, lines, Int.max_value())
+  probes = samples.probes_of(outcomes)
+  expect of(labeled, probes, Int.max_value())
     == [Spell { first: 0, last: 4, lost: 2, is_start_seen: false, is_end_seen: false }]
 
   // Neither spell touches the missing probe.
-  expect of(labeled, lines.filter(line => line.number != 2), Int.max_value()) == labeled
+  expect of(labeled, probes.filter(probe => probe.number != 2), Int.max_value()) == labeled
 }
 
 test "spells at the lowest and highest numbers are joined like any others" {
   high = Int.max_value()
-  lines = [0, 1, 2, high - 2, high - 1, high].map(number => Probe {
+  probes = [0, 1, 2, high - 2, high - 1, high].map(number => Probe {
     number,
     is_lost: number != 1 and number != high - 1,
   })
@@ -56,6 +57,6 @@ test "spells at the lowest and highest numbers are joined like any others" {
     Spell { first: number, last: number, lost: 1, is_start_seen: true, is_end_seen: true }
   })
 
-  expect of(labeled, lines, each(1, high)).map(spell => (spell.first, spell.last, spell.lost))
+  expect of(labeled, probes, each(1, high)).map(spell => (spell.first, spell.last, spell.lost))
     == [(0, 2, 2), (high - 2, high, 2)]
 }

@@ -80,7 +80,7 @@ test "interruptions come at the rate of a reply followed by a dropout" (seed: In
 test "the estimates match a long run of the link" {
   link = each(samples.steady, samples.bursty, samples.stormy)
   lesson = Lesson { length: 200, dropout: 2 }
-  record = lesson.record_in(runs.of(samples.log_of(link, 400_000, 7)))
+  record = lesson.record_in(runs.of(samples.played_probes(link, 400_000, 7)))
   expect record.lessons == 2000
 
   // Each tolerance is over three standard errors.

@@ -8,8 +8,8 @@ test "a short log's chance is the sum over every path" (seed: Int, middle: [Outc
   var expected = 0.0
   samples.each_path(link, outcomes, (_, chance) => expected += chance)
 
-  log = runs.of(samples.probes_of(outcomes))
-  expect plan(log).log_likelihood(link).is_near(expected.ln(), 1e-10)
+  in_runs = runs.of(samples.probes_of(outcomes))
+  expect plan(in_runs).log_likelihood(link).is_near(expected.ln(), 1e-10)
 }
 
 fn probe_by_probe(link: Model, outcomes: [Outcome]) -> F64 {
@@ -29,11 +29,14 @@ fn probe_by_probe(link: Model, outcomes: [Outcome]) -> F64 {
   log_likelihood
 }
 
-test "a long log's chance is what one probe at a time gives" (seed: Int, log: List<(Outcome, u8)>) {
+test "a long log's chance is what one probe at a time gives" (
+  seed: Int,
+  drawn: List<(Outcome, u8)>,
+) {
   link = samples.random_model(seed)
-  drawn = log.map(((outcome, more)) => Run { outcome, length: Int(more) + 1 })
-  outcomes = drawn.flat_map(run => List.filled(run.length, run.outcome))
-  expect plan(drawn).log_likelihood(link).is_near(probe_by_probe(link, outcomes), 1e-7)
+  in_runs = drawn.map(((outcome, more)) => Run { outcome, length: Int(more) + 1 })
+  outcomes = in_runs.flat_map(run => List.filled(run.length, run.outcome))
+  expect plan(in_runs).log_likelihood(link).is_near(probe_by_probe(link, outcomes), 1e-7)
 }
 
 // The drawn logs above are too short to have their runs paired.
@@ -42,9 +45,9 @@ test "a log of many scattered runs has the chance that one probe at a time gives
   var rng = random.new(seed)
   outcomes = List.filled_by(50_000, _ => Outcome.all[rng.below(3)])
   link = samples.random_model(seed)
-  log = runs.of(samples.probes_of(outcomes))
-  expect 1024 < plan(log).factors.size < log.size
-  expect plan(log).log_likelihood(link).is_near(probe_by_probe(link, outcomes), 1e-6)
+  in_runs = runs.of(samples.probes_of(outcomes))
+  expect 1024 < plan(in_runs).factors.size < in_runs.size
+  expect plan(in_runs).log_likelihood(link).is_near(probe_by_probe(link, outcomes), 1e-6)
 }
 
 test "a long time off is no evidence, and makes the two sides independent" (seed: Int) {

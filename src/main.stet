@@ -9,7 +9,7 @@ import ./hourly { Hourly }
 import ./joining
 import ./lesson { Lesson, probes_in }
 import ./merged_log { Counts }
-import ./probes { Probe }
+import ./probes { Line }
 import ./report
 import ./restarts
 import ./schedule { Days, Hours, Schedule, all_days, all_hours }
@@ -65,17 +65,17 @@ Restart is Shown {
 }
 
 // `max_late` is in probes.
-fn read_log(file: cli.FileOrDash?, max_late: Int) -> List<Probe> {
-  // Each probe that's parsed is kept, and there are no others.
+fn read_lines(file: cli.FileOrDash?, max_late: Int) -> List<Line> {
+  // Each line that's parsed is kept, and there are no others.
   claim if succeeds {
     every probes.parse_line(_) returned parsed {
-      if parsed is some(probe) { result.has(probe) }
+      if parsed is some(line) { result.has(line) }
     }
   }
 
   claim if succeeds {
-    every probe in result {
-      any probes.parse_line(_) returned parsed { parsed == probe }
+    every line in result {
+      any probes.parse_line(_) returned parsed { parsed == line }
     }
   }
 
@@ -89,12 +89,12 @@ fn read_log(file: cli.FileOrDash?, max_late: Int) -> List<Probe> {
     every at in 0..result.size { not restarts.is_too_late(result, at, max_late) }
   }
 
-  var lines = List<Probe>(), line_numbers = List<Int>(), line_number = 0
-  io.reader_or_stdin(file?.path()).each_line(line => {
+  var lines = List<Line>(), line_numbers = List<Int>(), line_number = 0
+  io.reader_or_stdin(file?.path()).each_line(text => {
     line_number += 1
-    parsed = probes.parse_line(line) catch problem { fail BadLine { line_number, problem } }
-    if parsed is some(probe) {
-      lines.push(probe)
+    parsed = probes.parse_line(text) catch problem { fail BadLine { line_number, problem } }
+    if parsed is some(line) {
+      lines.push(line)
       line_numbers.push(line_number)
     }
   })
@@ -119,7 +119,7 @@ fn main() -> u8 {
   // The whole log is analyzed, or just its chosen hours if the options choose some.
   claim before findings.of(analyzed, _) {
     any cli.read<Options>(_) returned given {
-      any read_log(_, _) returned all_lines {
+      any read_lines(_, _) returned all_lines {
         if given.clock is some(anchor) and given.schedule() is some(chosen) {
           analyzed
             == merged_log.of(chosen.keep(all_lines, LogClock { anchor, interval: given.interval }))
@@ -132,7 +132,7 @@ fn main() -> u8 {
 
   // Either way, "Log" is given the counts of the whole log, and a clock that covers all of it.
   claim before report.write(reported, _, _, dated_by, whole, _, _) {
-    any read_log(_, _) returned all_lines {
+    any read_lines(_, _) returned all_lines {
       merged_log.are_counts_of(whole else reported.counts, all_lines)
         and if dated_by is some(times) {
           every line in all_lines { times.covers(line.number) }
@@ -174,7 +174,7 @@ fn main() -> u8 {
   }
 
   options = cli.read<Options>("lossburst") catch e { return cli.report(e) }
-  var lines = read_log(options.file, probes_in(options.max_late, options.interval)) catch e {
+  var lines = read_lines(options.file, probes_in(options.max_late, options.interval)) catch e {
     return match e {
       BadLine(bad) => io.report(1, "lossburst: line {bad.line_number}: {bad.problem.message}")
       Restart(restart) => io.report(1, "lossburst: {restart}")

@@ -1,12 +1,12 @@
 // A log whose lines have been merged, so that it has each probe once. Every later stage reads this.
-import ./probes { Probe, is_rising, numbers_in, says_answered, says_lost }
+import ./probes { Line, Probe, is_rising, numbers_in, says_answered, says_lost }
 
 pub type MergedLog { pub readonly probes: List<Probe>, pub readonly counts: Counts }
   claim @probes.size > 0 and is_rising(@probes)
   claim @counts.probes == @probes.size and @counts.lost == @probes.count(probe => probe.is_lost)
 
 // `lines` is what the log says, in the log's own order.
-pub fn of(lines: [Probe]) -> MergedLog {
+pub fn of(lines: [Line]) -> MergedLog {
   require not lines.is_empty()
   claim result.probes == probes.merge(lines)
   claim are_counts_of(result.counts, lines)
@@ -37,7 +37,7 @@ pub data Counts {
 
 // Each probe counts once, and is lost just if no line has its reply. Time off is all the other
 // numbers from the log's lowest to its highest.
-pub spec fn are_counts_of(counts: Counts, lines: [Probe]) -> Bool {
+pub spec fn are_counts_of(counts: Counts, lines: [Line]) -> Bool {
   numbers = numbers_in(lines)
   counts.probes == numbers.size
     and counts.repeats == lines.size - numbers.size

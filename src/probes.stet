@@ -2,7 +2,10 @@
 
 pub type Number = Int where it >= 0
 
-// What one line of the log says, or what all the lines about one probe come to.
+// What one line of the log says. Lines come in any order, and several may be about the same probe.
+pub data Line { number: Number, is_lost: Bool }
+
+// What all the lines about one probe come to.
 pub data Probe { number: Number, is_lost: Bool }
 
 pub table Problem | message: LogLine {
@@ -13,21 +16,21 @@ pub table Problem | message: LogLine {
 }
 
 // Returns none for a line that's blank or only has a comment.
-pub fn parse_line(line: [u8]) -> Probe? {
+pub fn parse_line(text: [u8]) -> Line? {
   // A line is refused unless it's blank, or is just a number and a result. Nothing is guessed.
-  spec comment_at = line.find_where(byte => byte == '#') else line.size
-  spec fields = line[..comment_at].word_list()
+  spec comment_at = text.find_where(byte => byte == '#') else text.size
+  spec fields = text[..comment_at].word_list()
   spec is_probe = fields.size == 2
     and fields[0].parse_digits(10) is not none
     and (fields[1] == "ok" or fields[1] == "lost")
-  claim succeeds == ((fields.is_empty() or is_probe) and not hides_a_line(line[comment_at..]))
+  claim succeeds == ((fields.is_empty() or is_probe) and not hides_a_line(text[comment_at..]))
   claim if succeeds { (result is none) == fields.is_empty() }
-  claim if succeeds and result is some(probe) {
-    probe.number == value_of_digits(fields[0], 10) and probe.is_lost == (fields[1] == "lost")
+  claim if succeeds and result is some(line) {
+    line.number == value_of_digits(fields[0], 10) and line.is_lost == (fields[1] == "lost")
   }
 
-  (before_comment, _) = line.cut('#')
-  if hides_a_line(line[before_comment.size..]) { fail Problem.bad_ending }
+  (before_comment, _) = text.cut('#')
+  if hides_a_line(text[before_comment.size..]) { fail Problem.bad_ending }
 
   var words = before_comment.words()
   digits = try words.next()
@@ -36,7 +39,7 @@ pub fn parse_line(line: [u8]) -> Probe? {
 
   number = digits.parse_digits(10) else fail Problem.bad_number
   if outcome != "ok" and outcome != "lost" { fail Problem.bad_result }
-  Probe { number, is_lost: outcome == "lost" }
+  Line { number, is_lost: outcome == "lost" }
 }
 
 // If a comment's line ended with CR alone, the lines after it would pass for more of the comment.
@@ -44,16 +47,16 @@ fn hides_a_line(comment: [u8]) -> Bool {
   comment.cut('\r') is (_, some(rest)) and not rest.trim().is_empty()
 }
 
-pub spec fn says_answered(lines: [Probe], number: Int) -> Bool {
+pub spec fn says_answered(lines: [Line], number: Int) -> Bool {
   any line in lines { line.number == number and not line.is_lost }
 }
 
-pub spec fn says_lost(lines: [Probe], number: Int) -> Bool {
+pub spec fn says_lost(lines: [Line], number: Int) -> Bool {
   any line in lines { line.number == number and line.is_lost }
 }
 
 // Each number that the log has a line for, once.
-pub spec fn numbers_in(lines: [Probe]) -> [Int] {
+pub spec fn numbers_in(lines: [Line]) -> [Int] {
   claim result.all_distinct(number => number)
   claim every line in lines { result.has(line.number) }
   claim every number in result { says_answered(lines, number) or says_lost(lines, number) }
@@ -67,8 +70,11 @@ pub spec fn is_rising(probes: [Probe]) -> Bool {
   every i in 0..probes.size, j in 0..i { probes[j].number < probes[i].number }
 }
 
+spec fn line_for(probe: Probe) -> Line { Line { number: probe.number, is_lost: probe.is_lost } }
+spec fn probe_for(line: Line) -> Probe { Probe { number: line.number, is_lost: line.is_lost } }
+
 // Puts the log's lines in order, and merges those that are about the same probe.
-pub fn merge(lines: [Probe]) -> List<Probe> {
+pub fn merge(lines: [Line]) -> List<Probe> {
   // No probe is counted twice, and none is dropped.
   claim is_rising(result)
   claim every line in lines {
@@ -76,11 +82,11 @@ pub fn merge(lines: [Probe]) -> List<Probe> {
   }
 
   // Nothing is made up, so a probe is only lost if a line says that it was.
-  claim every probe in result { lines.has(probe) }
+  claim every probe in result { lines.has(line_for(probe)) }
 
   // A probe that had any reply isn't lost.
   claim every line in lines {
-    if not line.is_lost { result.has(line) }
+    if not line.is_lost { result.has(probe_for(line)) }
   }
 
   var sorted = copy lines
@@ -89,9 +95,9 @@ pub fn merge(lines: [Probe]) -> List<Probe> {
   var probes = List<Probe>()
   for line in sorted {
     if edit probes.last() is some(last) and last.number == line.number {
-      if not line.is_lost { last = line }
+      if not line.is_lost { last.is_lost = false }
     } else {
-      probes.push(line)
+      probes.push(Probe { number: line.number, is_lost: line.is_lost })
     }
   }
 
@@ -99,15 +105,15 @@ pub fn merge(lines: [Probe]) -> List<Probe> {
 }
 
 // `merge`'s claims in one term, for the code that relies on them.
-pub spec fn is_merge_of(probes: [Probe], lines: [Probe]) -> Bool {
+pub spec fn is_merge_of(probes: [Probe], lines: [Line]) -> Bool {
   is_rising(probes)
     and lines.all(line => probes.any(probe => probe.number == line.number))
-    and probes.all(probe => lines.has(probe))
-    and lines.all(line => line.is_lost or probes.has(line))
+    and probes.all(probe => lines.has(line_for(probe)))
+    and lines.all(line => line.is_lost or probes.has(probe_for(line)))
 }
 
 // Counting the merged probes gives the log's own counts.
-pub proof fn merge_counts_each_once(probes: [Probe], lines: [Probe]) {
+pub proof fn merge_counts_each_once(probes: [Probe], lines: [Line]) {
   require is_merge_of(probes, lines)
 
   spec numbers = numbers_in(lines)
@@ -121,7 +127,7 @@ pub proof fn merge_counts_each_once(probes: [Probe], lines: [Probe]) {
 }
 
 // Shuffling a log's lines, or repeating them, doesn't change its probes.
-pub proof fn order_and_repeats_are_ignored(tidy: [Probe], untidy: [Probe]) {
+pub proof fn order_and_repeats_are_ignored(tidy: [Line], untidy: [Line]) {
   require tidy.all(line => untidy.has(line)), untidy.all(line => tidy.has(line))
   claim merge(tidy) == merge(untidy)
 
@@ -130,7 +136,7 @@ pub proof fn order_and_repeats_are_ignored(tidy: [Probe], untidy: [Probe]) {
 }
 
 // Counts the probes that the log calls lost on one line and answered on another.
-pub fn count_late_replies(lines: [Probe], probes: [Probe]) -> Int {
+pub fn count_late_replies(lines: [Line], probes: [Probe]) -> Int {
   proved require is_merge_of(probes, lines)
   claim result
     == numbers_in(lines).count(number => says_lost(lines, number) and says_answered(lines, number))

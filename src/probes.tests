@@ -1,7 +1,7 @@
 test parse_line {
-  "17 ok"                  => Probe { number: 17, is_lost: false }
-  " 0\tlost  # rain"       => Probe { number: 0, is_lost: true }
-  "9223372036854775807 ok" => Probe { number: Int.max_value(), is_lost: false }
+  "17 ok"                  => Line { number: 17, is_lost: false }
+  " 0\tlost  # rain"       => Line { number: 0, is_lost: true }
+  "9223372036854775807 ok" => Line { number: Int.max_value(), is_lost: false }
   ""                       => none
   "  # 17 ok"              => none
 }
@@ -14,22 +14,22 @@ test "a line that can't be understood is refused" {
 
 test "a comment that ends with CR alone doesn't swallow the next lines" {
   expect parse_line(each("1 ok # a\r2 lost\r3 lost\r", "# restarted\r2 lost")) fails :bad_ending
-  expect parse_line(each("1 ok # a\r", "1 ok # a\r \r")) == Probe { number: 1, is_lost: false }
+  expect parse_line(each("1 ok # a\r", "1 ok # a\r \r")) == Line { number: 1, is_lost: false }
 }
 
 // With so few numbers, most generated logs have repeats.
 type FewNumbers = Int where 0 <= it < 8
 
-test "merging agrees with looking up each number in turn" (log: List<(FewNumbers, Bool)>) {
+test "merging agrees with looking up each number in turn" (drawn: List<(FewNumbers, Bool)>) {
   var expected = List<Probe>(), late_replies = 0
   for number in 0..8 {
-    has_reply = log.has((number, false))
-    has_loss = log.has((number, true))
+    has_reply = drawn.has((number, false))
+    has_loss = drawn.has((number, true))
     if has_reply or has_loss { expected.push(Probe { number, is_lost: not has_reply }) }
     if has_reply and has_loss { late_replies += 1 }
   }
 
-  lines = log.map(((number, is_lost)) => Probe { number, is_lost })
+  lines = drawn.map(((number, is_lost)) => Line { number, is_lost })
   expect merge(lines) == expected
   expect count_late_replies(lines, expected) == late_replies
 }

@@ -1,9 +1,9 @@
 // Notices when a log's numbering may have restarted, which would pass new probes off as repeats.
-import ./probes { Probe }
+import ./probes { Line }
 
 // The rule: lines[second] is its probe's first line with the opposite result to that probe's first
 // line, and a line between the two is for a probe that's more than `max_late` above it.
-pub spec fn is_too_late(lines: [Probe], second: Int, max_late: Int) -> Bool {
+pub spec fn is_too_late(lines: [Line], second: Int, max_late: Int) -> Bool {
   0 <= second < lines.size and any first in 0..second, between in first + 1..second {
     is_first_of_probe(lines, first)
       and lines[first].number == lines[second].number
@@ -13,13 +13,13 @@ pub spec fn is_too_late(lines: [Probe], second: Int, max_late: Int) -> Bool {
   }
 }
 
-spec fn is_first_of_probe(lines: [Probe], at: Int) -> Bool {
+spec fn is_first_of_probe(lines: [Line], at: Int) -> Bool {
   0 <= at < lines.size and every earlier in 0..at { lines[earlier].number != lines[at].number }
 }
 
 // One of the first `count` lines is for this probe, and a later one is more than `max_late` above
 // it.
-spec fn is_left_behind(lines: [Probe], count: Int, number: Int, max_late: Int) -> Bool {
+spec fn is_left_behind(lines: [Line], count: Int, number: Int, max_late: Int) -> Bool {
   any later in 0..min(count, lines.size), earlier in 0..later {
     lines[earlier].number == number and lines[later].number > number + max_late
   }
@@ -27,7 +27,7 @@ spec fn is_left_behind(lines: [Probe], count: Int, number: Int, max_late: Int) -
 
 // Returns the position of the first line that changes a probe's result too late, which is after the
 // log has gone more than `max_late` numbers past that probe.
-pub fn find(lines: [Probe], max_late: Int) -> Int? {
+pub fn find(lines: [Line], max_late: Int) -> Int? {
   require max_late >= 0
   claim if result is some(at) { is_too_late(lines, at, max_late) }
   claim every at in 0..(result else lines.size) { not is_too_late(lines, at, max_late) }
@@ -36,10 +36,10 @@ pub fn find(lines: [Probe], max_late: Int) -> Int? {
   disputed = disputed_numbers(lines)
 
   // Each one is recent from its first line, until the log goes too far past it.
-  var seen = Set<Probe>(), recent = Heap<Int>(), left_behind = Set<Int>()
+  var seen = Set<Line>(), recent = Heap<Int>(), left_behind = Set<Int>()
   for at, line in lines {
     invariant every earlier in 0..at { not is_too_late(lines, earlier, max_late) }
-    invariant every probe in seen { lines[..at].has(probe) }
+    invariant every known in seen { lines[..at].has(known) }
     invariant every earlier in 0..at {
       if disputed.has(lines[earlier].number) { seen.has(lines[earlier]) }
     }
@@ -49,8 +49,8 @@ pub fn find(lines: [Probe], max_late: Int) -> Int? {
       any earlier in 0..at { lines[earlier].number == number }
     }
 
-    invariant every probe in seen {
-      recent.items().has(probe.number) or left_behind.has(probe.number)
+    invariant every known in seen {
+      recent.items().has(known.number) or left_behind.has(known.number)
     }
 
     invariant every number in left_behind { is_left_behind(lines, at, number, max_late) }
@@ -65,8 +65,8 @@ pub fn find(lines: [Probe], max_late: Int) -> Int? {
         any earlier in 0..at { lines[earlier].number == number }
       }
 
-      invariant every probe in seen {
-        recent.items().has(probe.number) or left_behind.has(probe.number)
+      invariant every known in seen {
+        recent.items().has(known.number) or left_behind.has(known.number)
       }
 
       invariant every number in left_behind { is_left_behind(lines, at + 1, number, max_late) }
@@ -88,7 +88,7 @@ pub fn find(lines: [Probe], max_late: Int) -> Int? {
 fn is_lower(a: Int, b: Int) -> Bool { a < b }
 
 // The probes that the log calls lost on one line and answered on another.
-fn disputed_numbers(lines: [Probe]) -> Set<Int> {
+fn disputed_numbers(lines: [Line]) -> Set<Int> {
   claim every line in lines, other in lines {
     if line.number == other.number and line.is_lost != other.is_lost { result.has(line.number) }
   }

@@ -1,5 +1,5 @@
-fn ok(number: probes.Number) -> Probe { Probe { number, is_lost: false } }
-fn lost(number: probes.Number) -> Probe { Probe { number, is_lost: true } }
+fn ok(number: probes.Number) -> Line { Line { number, is_lost: false } }
+fn lost(number: probes.Number) -> Line { Line { number, is_lost: true } }
 
 test "a result may change until the log is more than max_late past its probe" {
   (first, second) = each((lost(1), ok(1)), (ok(1), lost(1)))
@@ -31,8 +31,8 @@ test "accepted logs that share no probe can be joined in any order, or given twi
   other_log: List<(FewNumbers, Bool)>,
 ) {
   // Their numbers interleave, and each log is cut where it would be refused.
-  var even = log.map(((number, is_lost)) => Probe { number: 2 * number, is_lost })
-  var odd = other_log.map(((number, is_lost)) => Probe { number: 2 * number + 1, is_lost })
+  var even = log.map(((number, is_lost)) => Line { number: 2 * number, is_lost })
+  var odd = other_log.map(((number, is_lost)) => Line { number: 2 * number + 1, is_lost })
   if find(even, 4) is some(at) { even.truncate(at) }
   if find(odd, 4) is some(at) { odd.truncate(at) }
 

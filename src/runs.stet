@@ -1,5 +1,5 @@
 // Describes a log as runs of probe numbers that all had the same outcome.
-import ./probes { Probe, is_rising, says_answered, says_lost }
+import ./probes { Probe, is_rising }
 
 // `off` is a number that the log doesn't have, because the logger was off.
 pub type Outcome = answered | lost | off
@@ -16,11 +16,11 @@ pub spec fn expanded(runs: [Run]) -> [Outcome] {
   runs.flat_map(run => range_list(0, run.length).map(_ => run.outcome))
 }
 
-// What a log says of a probe number, in all its lines together.
-pub spec fn outcome_of(lines: [Probe], number: Int) -> Outcome {
-  if says_answered(lines, number) {
+// What became of a probe number.
+pub spec fn outcome_of(probes: [Probe], number: Int) -> Outcome {
+  if probes.any(probe => probe.number == number and not probe.is_lost) {
     :answered
-  } else if says_lost(lines, number) {
+  } else if probes.any(probe => probe.number == number and probe.is_lost) {
     :lost
   } else {
     :off

@@ -4,18 +4,23 @@ import ./clock { Anchor, LogClock }
 import ./fit { Fit }
 import ./likelihood { Plan }
 import ./model { Model, State }
-import ./probes { Probe }
+import ./probes { Line, Probe }
 import ./runs { Outcome }
 import ./spells { Spell }
 
-// The log in which probe number i had outcomes[i].
+// Probe number i had outcomes[i].
 pub fn probes_of(outcomes: [Outcome]) -> List<Probe> {
-  var log = List<Probe>()
+  var probes = List<Probe>()
   for number, outcome in outcomes {
-    if outcome != :off { log.push(Probe { number, is_lost: outcome == :lost }) }
+    if outcome != :off { probes.push(Probe { number, is_lost: outcome == :lost }) }
   }
 
-  log
+  probes
+}
+
+// One line for each probe.
+pub fn lines_of(probes: [Probe]) -> List<Line> {
+  probes.map(probe => Line { number: probe.number, is_lost: probe.is_lost })
 }
 
 // `anchor` is written as it is after --clock.
@@ -23,10 +28,10 @@ pub fn clock_at(anchor: Str, interval: Duration) -> LogClock {
   LogClock { anchor: Anchor.read(anchor) else panic("the test's clock is valid"), interval }
 }
 
-pub fn plan_of(log: [Probe]) -> Plan { likelihood.plan(runs.of(log)) }
+pub fn plan_of(probes: [Probe]) -> Plan { likelihood.plan(runs.of(probes)) }
 
-pub fn fits_of(log: [Probe]) -> List<Fit> {
-  fit.each_size(plan_of(log), F64(log.count(probe => probe.is_lost)) / F64(log.size))
+pub fn fits_of(probes: [Probe]) -> List<Fit> {
+  fit.each_size(plan_of(probes), F64(probes.count(probe => probe.is_lost)) / F64(probes.size))
 }
 
 // This many probes in a row were lost.
@@ -119,7 +124,7 @@ pub fn play(link: Model, count: Size, seed: Int) -> List<(Int, Outcome)> {
   played
 }
 
-pub fn log_of(link: Model, count: Size, seed: Int) -> List<Probe> {
+pub fn played_probes(link: Model, count: Size, seed: Int) -> List<Probe> {
   probes_of(play(link, count, seed).map(((_, outcome)) => outcome))
 }
 

@@ -1,7 +1,7 @@
 // Reads the chosen hours and days, and keeps the probes that were due in them.
 import time { TimeOfDay }
 import ./clock { LogClock }
-import ./probes { Probe }
+import ./probes { Line }
 
 const minutes_in_day = 24 * 60
 const minutes_in_week = 7 * minutes_in_day
@@ -114,7 +114,7 @@ fn Schedule.has(self, date: Int, minute: Int) -> Bool {
 }
 
 // Returns the lines of the probes that were due in the chosen hours.
-pub fn Schedule.keep(self, lines: [Probe], clock: LogClock) -> List<Probe> {
+pub fn Schedule.keep(self, lines: [Line], clock: LogClock) -> List<Line> {
   claim result == lines.filter(line => @keeps(line.number, clock))
 
   // Every week is alike, so a table of the first keeps a long log quick, however many ranges there
@@ -137,14 +137,14 @@ proof fn weeks_are_alike(schedule: Schedule, minute: Int) {
 pub proof fn left_out_results_are_ignored(
   schedule: Schedule,
   clock: LogClock,
-  log: [Probe],
-  changed: [Probe],
+  lines: [Line],
+  changed: [Line],
 ) {
-  require log.size == changed.size
-  require every at, line in log {
+  require lines.size == changed.size
+  require every at, line in lines {
     changed[at].number == line.number
       and (changed[at] == line or not schedule.keeps(line.number, clock))
   }
 
-  claim schedule.keep(log, clock) == schedule.keep(changed, clock)
+  claim schedule.keep(lines, clock) == schedule.keep(changed, clock)
 }

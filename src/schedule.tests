@@ -51,7 +51,7 @@ test "days in any other form are refused" {
 // Which of the probes from 0 to 9 are kept.
 fn kept_numbers(hours: Str, days: Str, clock: LogClock) -> List<Int>? {
   schedule = Schedule { hours: try Hours.read(hours), days: try Days.read(days) }
-  schedule.keep(samples.probes_of([:lost; 10]), clock).map(probe => probe.number)
+  schedule.keep(samples.lines_of(samples.probes_of([:lost; 10])), clock).map(line => line.number)
 }
 
 test "a range includes its start but not its end, to the microsecond" {
@@ -89,7 +89,7 @@ test "a line is kept just if its probe was due in a range that began on a chosen
   schedule = Schedule { hours: Hours { ranges }, days: Days { chosen } }
   anchor = Anchor { number: 0, due: Moment.from_seconds(seconds) }
   clock = LogClock { anchor, interval: 450s }
-  lines = List.filled_by(2000, at => Probe { number: at * 7 % 1500, is_lost: at % 11 == 0 })
+  lines = List.filled_by(2000, at => Line { number: at * 7 % 1500, is_lost: at % 11 == 0 })
   expect schedule.keep(lines, clock)
     == lines.filter(line => is_plainly_chosen(schedule, anchor.due + line.number * 450s))
   expect Schedule { hours: all_hours, days: all_days }.keep(lines, clock) == lines

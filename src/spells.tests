@@ -21,9 +21,9 @@ test "a probe's chance of being bad is the share of the paths that make it so" (
 ) {
   link = samples.random_model(seed)
   expected = bad_shares_of_paths(link, outcomes)
-  log = samples.probes_of(outcomes)
-  for at, chance in bad_chances(link, log) {
-    expect chance.is_near(expected[log[at].number], 1e-10)
+  probes = samples.probes_of(outcomes)
+  for at, chance in bad_chances(link, probes) {
+    expect chance.is_near(expected[probes[at].number], 1e-10)
   }
 }
 
@@ -50,10 +50,10 @@ test "an even chance of being bad isn't enough for a label, but a hair more is" 
 }
 
 test "a spell is a whole stretch of marked probes, with its own losses" (
-  log: List<(Outcome, Bool)>,
+  drawn: List<(Outcome, Bool)>,
 ) {
-  outcomes = log.map(((outcome, _)) => outcome)
-  is_inside = log.map(((outcome, mark)) => mark and outcome != :off)
+  outcomes = drawn.map(((outcome, _)) => outcome)
+  is_inside = drawn.map(((outcome, mark)) => mark and outcome != :off)
 
   probes = samples.probes_of(outcomes)
   expect group(probes, probes.map(probe => is_inside[probe.number]))
@@ -61,7 +61,7 @@ test "a spell is a whole stretch of marked probes, with its own losses" (
 }
 
 test "time off splits a spell, and cuts both parts short" {
-  log = samples.probes_of([
+  probes = samples.probes_of([
     :lost,
     :answered,
     :lost,
@@ -73,7 +73,7 @@ test "time off splits a spell, and cuts both parts short" {
     :lost,
     :answered,
   ])
-  spells = group(log, [true, false, true, true, true, true, false, true, false])
+  spells = group(probes, [true, false, true, true, true, true, false, true, false])
   expect spells.map(spell => spell.is_cut_short()) == [true, true, true, false]
   expect spells == [
     Spell { first: 0, last: 0, lost: 1, is_start_seen: false, is_end_seen: true },
