@@ -8,12 +8,13 @@ import ./model { Model }
 import ./runs
 import ./spells { Spell }
 
-// `chosen` is a position in `fits`, where the first is independent loss.
+// `chosen` is a position in `fits`, where the first is independent loss. `labeled` has the spells
+// as they are before any joining.
 pub data Findings {
   counts: Counts,
   fits: List<Fit>,
   chosen: Int,
-  spells: List<Spell>,
+  labeled: List<Spell>,
   lesson: Lesson,
   record: Record,
 }
@@ -45,23 +46,23 @@ pub fn of(log: MergedLog, lesson: Lesson) -> Findings {
     result.fits,
     fit.each_size(likelihood.plan(runs.of(log.probes)), result.counts.loss()),
   )
-  claim result.spells == spells.without_blips(
-    spells.label(result.fits[result.chosen].link, log.probes),
+  claim result.labeled == spells.without_short_stretches(
+    spells.bad_stretches(result.fits[result.chosen].link, log.probes),
     lesson.dropout,
   )
-  claim spells.are_apart(result.spells)
+  claim spells.are_apart(result.labeled)
   claim result.lesson == lesson and result.record == lesson.record_in(runs.of(log.probes))
 
   // The link is never blamed for time that the log says nothing about.
-  claim every spell in result.spells, number in spell.first..=spell.last {
+  claim every spell in result.labeled, number in spell.first..=spell.last {
     any probe in log.probes { probe.number == number }
   }
 
   // A spell was seen to begin or end just if the log has the probe beside it.
-  claim every spell in result.spells { spells.has_true_ends(spell, log.probes) }
+  claim every spell in result.labeled { spells.has_true_ends(spell, log.probes) }
 
   // Whatever the model, no spell is known to be both under three probes and shorter than a dropout.
-  claim every spell in result.spells {
+  claim every spell in result.labeled {
     if spell.is_start_seen and spell.is_end_seen {
       spell.last - spell.first + 1 >= min(3, lesson.dropout)
     }
@@ -71,12 +72,12 @@ pub fn of(log: MergedLog, lesson: Lesson) -> Findings {
   in_runs = runs.of(log.probes)
   fits = fit.each_size(likelihood.plan(in_runs), counts.loss())
   chosen = choice.best(fits, counts.probes)
-  stretches = spells.label(fits[chosen].link, log.probes)
+  stretches = spells.bad_stretches(fits[chosen].link, log.probes)
   prove every stretch in stretches, number in stretch.first..=stretch.last {
     any probe in log.probes { probe.number == number }
   }
 
   prove every stretch in stretches { spells.has_true_ends(stretch, log.probes) }
-  labeled = spells.without_blips(stretches, lesson.dropout)
-  Findings { counts, fits, chosen, spells: labeled, lesson, record: lesson.record_in(in_runs) }
+  labeled = spells.without_short_stretches(stretches, lesson.dropout)
+  Findings { counts, fits, chosen, labeled, lesson, record: lesson.record_in(in_runs) }
 }

@@ -36,7 +36,7 @@ test "time off doesn't make a steady link look lossy or bursty" {
   expect found.link() == expected.link()
   expect found.chosen == 0
   expect found.fits[0].log_likelihood.is_near(expected.fits[0].log_likelihood, 1e-6)
-  expect found.spells.is_empty()
+  expect found.labeled.is_empty()
 }
 
 // A logger and a modem often share their power, so loss may cling to the ends of a session.
@@ -134,11 +134,11 @@ test "a figure is unknown just if it rests on spells that nobody saw begin or en
 ) {
   lines = lines_of_visits(visits)
   found = findings_of(lines)
-  is_unseen = not found.spells.is_empty() and found.spells.all(spell => {
+  is_unseen = not found.labeled.is_empty() and found.labeled.all(spell => {
     not lines.any(line => line.number == spell.first - 1 or line.number == spell.last + 1)
   })
 
-  has_outage = found.spells.any(spell => {
+  has_outage = found.labeled.any(spell => {
     lines.all(line => line.is_lost or not (spell.first <= line.number <= spell.last))
   })
 
@@ -184,8 +184,10 @@ test "the spells are labeled by the model that's chosen" {
   found = findings_of(played)
   merged = probes.merge(played)
   expect found.chosen == chosen
-  expect found.spells == spells.without_blips(spells.label(found.fits[chosen].link, merged), 3)
-  expect found.spells != spells.without_blips(spells.label(found.fits[other].link, merged), 3)
+  expect found.labeled
+    == spells.without_short_stretches(spells.bad_stretches(found.fits[chosen].link, merged), 3)
+  expect found.labeled
+    != spells.without_short_stretches(spells.bad_stretches(found.fits[other].link, merged), 3)
 }
 
 // A stretch of probes that all had the same result, and may overlap another.

@@ -19,7 +19,7 @@ pub data Hourly {
 }
 
 // Everything counts in the hour of its first probe.
-pub fn of(log: MergedLog, labeled: [Spell], lesson: Lesson, clock: LogClock) -> Hourly {
+pub fn of(log: MergedLog, after_joining: [Spell], lesson: Lesson, clock: LogClock) -> Hourly {
   claim every hour in 0..24 {
     result.probes[hour] == log.probes.count(probe => clock.hour(probe.number) == hour)
       and result.lost[hour]
@@ -28,14 +28,14 @@ pub fn of(log: MergedLog, labeled: [Spell], lesson: Lesson, clock: LogClock) -> 
 
   claim result.probes.sum() == log.probes.size
   claim result.lost.sum() == log.probes.count(probe => probe.is_lost)
-  claim result.spells.sum() == labeled.size
+  claim result.spells.sum() == after_joining.size
   claim result.interruptions.sum() == lesson.interruptions_in(runs.of(log.probes))
 
   trials = lessons_on_the_hour(log.probes, lesson, clock)
   Hourly {
     probes: tally(log.probes.map(probe => probe.number), clock),
     lost: tally(log.probes.filter(probe => probe.is_lost).map(probe => probe.number), clock),
-    spells: tally(labeled.map(spell => spell.first), clock),
+    spells: tally(after_joining.map(spell => spell.first), clock),
     interruptions: tally(interruption_starts(log.probes, lesson), clock),
     lessons: tally(trials.map(trial => trial.first), clock),
     uninterrupted_lessons: tally(

@@ -8,7 +8,12 @@ import ./samples { has_dropout }
 type Few = Int where 1 <= it <= 6
 
 // Tries the rules on one probe number at a time. Probe number i had outcomes[i].
-fn plain_hourly(outcomes: [Outcome], labeled: [Spell], lesson: Lesson, clock: LogClock) -> Hourly {
+fn plain_hourly(
+  outcomes: [Outcome],
+  after_joining: [Spell],
+  lesson: Lesson,
+  clock: LogClock,
+) -> Hourly {
   zeros = [0; 24]
   var hours = Hourly {
     probes: zeros,
@@ -24,7 +29,7 @@ fn plain_hourly(outcomes: [Outcome], labeled: [Spell], lesson: Lesson, clock: Lo
     hour = time.time_of_day(due).hour
     if outcome != :off { hours.probes[hour] += 1 }
     if outcome == :lost { hours.lost[hour] += 1 }
-    hours.spells[hour] += labeled.count(spell => spell.first == number)
+    hours.spells[hour] += after_joining.count(spell => spell.first == number)
 
     follows_loss = outcomes.get(number - 1) == :lost
     next = outcomes[number..].first_items(lesson.dropout)
@@ -49,13 +54,13 @@ test "each hour's counts are those that a plain version gives" (
 ) {
   outcomes = stretches.flat_map(((outcome, count)) => List.filled(count, outcome)) + [Outcome.lost]
   lines = samples.lines_of(samples.probes_of(outcomes))
-  labeled = spells.label(samples.bursty, probes.merge(lines))
+  bad = spells.bad_stretches(samples.bursty, probes.merge(lines))
   lesson = Lesson { length, dropout }
   anchor = Anchor { number: 9, due: Moment.from_seconds(1_801_440_000 + Int(seconds)) }
   for interval in [7m, 20m, 1h, 150m, 24h] {
     clock = LogClock { anchor, interval }
-    expect of(merged_log.of(lines.reversed() + lines), labeled, lesson, clock)
-      == plain_hourly(outcomes, labeled, lesson, clock)
+    expect of(merged_log.of(lines.reversed() + lines), bad, lesson, clock)
+      == plain_hourly(outcomes, bad, lesson, clock)
   }
 }
 
@@ -63,9 +68,9 @@ test "the hours add up to the report's own totals" {
   lines = samples.lines_of(samples.played_probes(samples.stormy, 10_000, 4))
   log = merged_log.of(lines.filter(line => line.number % 100 < 90))
   found = findings.of(log, Lesson { length: 45, dropout: 3 })
-  hours = of(log, found.spells, found.lesson, samples.clock_at("0=2027-02-01T09:00", 1m))
+  hours = of(log, found.labeled, found.lesson, samples.clock_at("0=2027-02-01T09:00", 1m))
   expect hours.probes.sum() == found.counts.probes and hours.lost.sum() == found.counts.lost
-  expect hours.spells.sum() == found.spells.size and found.spells.size > 0
+  expect hours.spells.sum() == found.labeled.size and found.labeled.size > 0
   expect hours.interruptions.sum() == found.record.interruptions
 }
 

@@ -146,7 +146,7 @@ fn main() -> u8 {
       if given.join is some(gap) {
         any findings.of(analyzed, _) returned _ {
           any joining.of(labeled, logged, max_gap) returned wholes {
-            labeled == reported.spells
+            labeled == reported.labeled
               and logged == analyzed.probes
               and listed == wholes
               and max_gap == probes_in(gap, given.interval)
@@ -168,7 +168,7 @@ fn main() -> u8 {
     if counted is some(hours) {
       hours.probes.sum() == reported.counts.probes
         and hours.lost.sum() == reported.counts.lost
-        and hours.spells.sum() == (listed else reported.spells).size
+        and hours.spells.sum() == (listed else reported.labeled).size
         and hours.interruptions.sum() == reported.record.interruptions
     }
   }
@@ -208,10 +208,10 @@ fn main() -> u8 {
   log = merged_log.of(lines)
   found = findings.of(log, lesson)
   joined =
-    options.join.map(gap => joining.of(found.spells, log.probes, probes_in(gap, options.interval)))
+    options.join.map(gap => joining.of(found.labeled, log.probes, probes_in(gap, options.interval)))
   var by_hour: Hourly? = none
   if clock is some(times) and options.by_hour {
-    by_hour = hourly.of(log, joined else found.spells, lesson, times)
+    by_hour = hourly.of(log, joined else found.labeled, lesson, times)
   }
 
   text =

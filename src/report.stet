@@ -28,12 +28,12 @@ pub fn write(
   joined: List<Spell>? = none,
 ) -> Text {
   // What's unknown goes by every labeled spell, listed or not, as it was before joining.
-  claim before states_section(_, labeled, _) { labeled == found.spells }
-  claim before spells_section(_, labeled, _, _) { labeled == found.spells }
+  claim before states_section(_, labeled, _) { labeled == found.labeled }
+  claim before spells_section(_, labeled, _, _) { labeled == found.labeled }
 
   // The spells that are counted and listed are those after joining.
-  claim before spells_section(_, _, count, _) { count == (joined else found.spells).size }
-  claim before spell_list(listed, _, _, _) { listed == (joined else found.spells) }
+  claim before spells_section(_, _, count, _) { count == (joined else found.labeled).size }
+  claim before spell_list(listed, _, _, _) { listed == (joined else found.labeled) }
 
   var sections: List<Text> = [log_section(whole_log else found.counts, interval, clock)]
   if whole_log is some(whole) {
@@ -42,12 +42,12 @@ pub fn write(
 
   sections.push(models_section(found))
   link = found.link()
-  shown = joined else found.spells
+  shown = joined else found.labeled
   if link.states.size == 1 {
     sections.push("Bad spells\n  None, since no bursty model beats independent loss.\n")
   } else {
-    sections.push(states_section(link, found.spells, interval))
-    sections.push(spells_section(link, found.spells, shown.size, interval))
+    sections.push(states_section(link, found.labeled, interval))
+    sections.push(spells_section(link, found.labeled, shown.size, interval))
   }
 
   if not shown.is_empty() {
@@ -168,13 +168,13 @@ fn spells_section(link: Model, labeled: [Spell], after_joining: Size, interval: 
 }
 
 fn spell_list(
-  labeled: [Spell],
+  after_joining: [Spell],
   interval: Duration,
   lists_all: Bool,
   clock: LogClock? = none,
 ) -> Text {
-  var title = "Likely bad spells", listed = copy labeled
-  if not lists_all and labeled.size > spells_in_short_list {
+  var title = "Likely bad spells", listed = copy after_joining
+  if not lists_all and after_joining.size > spells_in_short_list {
     title = "The {spells_in_short_list} longest likely bad spells (--all-spells lists the rest)"
     listed = spells.longest(listed, spells_in_short_list)
   }
@@ -210,8 +210,8 @@ fn lesson_section(found: Findings, interval: Duration) -> Text {
       and cells[1][2] == wording.chance(found.lesson.chance_uninterrupted(chosen))
       and if found.counts.lost == found.counts.probes {
         cells[1][1] == "all the time"
-      } else if spells.are_untimed(found.spells)
-          and found.spells.any(spell => spell.lost == spell.last - spell.first + 1) {
+      } else if spells.are_untimed(found.labeled)
+          and found.labeled.any(spell => spell.lost == spell.last - spell.first + 1) {
             cells[1][1] == "unknown"
           } else {
             cells[1][1] == wording.rate(found.lesson.interruptions_per_probe(chosen), interval)
@@ -233,7 +233,7 @@ fn lesson_section(found: Findings, interval: Duration) -> Text {
 
   var rows: List<List<Text>> = [["", "Interrupted", "Uninterrupted lessons"]]
   var links: List<(Text, Model, Bool)> = [
-    ("Estimate", found.link(), has_untimed_outage(found.spells)),
+    ("Estimate", found.link(), has_untimed_outage(found.labeled)),
   ]
   if found.chosen > 0 {
     links.push(("If loss were independent", found.fits[0].link, false))

@@ -19,7 +19,7 @@ fn findings_choosing(chosen: Int) -> Findings {
       Fit { link: samples.stormy, log_likelihood: -400.0 },
     ],
     chosen,
-    spells: [
+    labeled: [
       Spell { first: 101, last: 104, lost: 3, is_start_seen: false, is_end_seen: true },
       Spell { first: 2000, last: 2059, lost: 15, is_start_seen: true, is_end_seen: true },
     ],
@@ -74,7 +74,7 @@ test "a larger model that wasn't chosen gives none of the figures" {
   expect two_states.contains("  Typical length  50 s on average\n")
   expect two_states.contains("  Estimate                  once every 36.6 min  83.98%\n")
 
-  independent = write(Findings { ..findings_choosing(0), spells: [] }, 5s, false)
+  independent = write(Findings { ..findings_choosing(0), labeled: [] }, 5s, false)
   expect not independent.contains("Hidden states") and not independent.contains("Likely bad spells")
   expect independent.contains("  Estimate          once every 7.4 days  99.91%\n")
 }
@@ -151,7 +151,7 @@ fn first_probes_in(list: Str) -> List<Int> {
 
 test "a spell that's too short to be listed still decides what's unknown" {
   var found = findings_choosing(2)
-  found.spells = spells_of([5] + List.filled(10, 30))
+  found.labeled = spells_of([5] + List.filled(10, 30))
     .map(spell => { Spell { ..spell, is_start_seen: false, is_end_seen: false } })
 
   (is_start_seen, is_end_seen, lost, unknowns) = each(
@@ -160,12 +160,12 @@ test "a spell that's too short to be listed still decides what's unknown" {
     (true, false, 5, 0),
     (false, true, 5, 0),
   )
-  found.spells[0] = Spell { first: 0, last: 4, lost, is_start_seen, is_end_seen }
+  found.labeled[0] = Spell { first: 0, last: 4, lost, is_start_seen, is_end_seen }
   expect write(found, 5s, each(false, true)).count("unknown") == unknowns
 }
 
 test "a bursty model with no labeled spells keeps its figures" {
-  expect not write(Findings { ..findings_choosing(2), spells: [] }, 5s, false).contains("unknown")
+  expect not write(Findings { ..findings_choosing(2), labeled: [] }, 5s, false).contains("unknown")
 }
 
 test "the short list has the longest spells, in order, and not those that lost most" {

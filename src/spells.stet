@@ -90,7 +90,7 @@ pub spec fn has_true_losses(spell: Spell, probes: [Probe]) -> Bool {
 }
 
 // A probe is labeled bad if the link was more likely than not in a bad state.
-pub fn label(link: Model, probes: [Probe]) -> List<Spell> {
+pub fn bad_stretches(link: Model, probes: [Probe]) -> List<Spell> {
   proved require is_rising(probes)
   claim every spell in result, number in spell.first..=spell.last {
     any probe in probes { probe.number == number }
@@ -113,7 +113,7 @@ pub fn label(link: Model, probes: [Probe]) -> List<Spell> {
 
 // A model may call each stray loss bad. So a stretch isn't a spell if it's known to have been under
 // three probes long, and shorter than a dropout.
-pub fn without_blips(stretches: [Spell], dropout: Int) -> List<Spell> {
+pub fn without_short_stretches(stretches: [Spell], dropout: Int) -> List<Spell> {
   claim result == stretches.filter(stretch => {
     length = stretch.last - stretch.first + 1
     not (length < 3 and length < dropout and stretch.is_start_seen and stretch.is_end_seen)

@@ -32,9 +32,9 @@ test "a probe is labeled just if most of the paths make it bad" (
   outcomes: [Outcome; 6],
 ) {
   link = samples.random_model(seed)
-  labeled = label(link, samples.probes_of(outcomes))
+  stretches = bad_stretches(link, samples.probes_of(outcomes))
   for number, share in bad_shares_of_paths(link, outcomes) {
-    expect labeled.any(spell => spell.first <= number <= spell.last)
+    expect stretches.any(spell => spell.first <= number <= spell.last)
       == (outcomes[number] != :off and share > 0.5)
   }
 }
@@ -45,7 +45,7 @@ test "an even chance of being bad isn't enough for a label, but a hair more is" 
       states: [State { loss: 0.5, moves: [0.5, 0.5] }, State { loss, moves: [0.5, 0.5] }],
     }
 
-    expect label(link, samples.probes_of([:lost])).size == spells
+    expect bad_stretches(link, samples.probes_of([:lost])).size == spells
   }
 }
 
@@ -88,7 +88,7 @@ test "the labels match the states that a link really had" {
   played = samples.play(link, 200_000, 6)
   was_bad = played.map(((state, _)) => state > 0)
   var is_labeled = List.filled(played.size, false)
-  for spell in label(link, samples.probes_of(played.map(((_, outcome)) => outcome))) {
+  for spell in bad_stretches(link, samples.probes_of(played.map(((_, outcome)) => outcome))) {
     is_labeled[spell.first..=spell.last].fill(true)
   }
 
@@ -133,5 +133,5 @@ test "a long time off keeps the losses on one side from marking the other" {
 }
 
 test "independent loss has no bad spells" {
-  expect label(samples.steady, samples.probes_of([:lost, :lost, :lost])).is_empty()
+  expect bad_stretches(samples.steady, samples.probes_of([:lost, :lost, :lost])).is_empty()
 }
