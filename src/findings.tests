@@ -142,7 +142,7 @@ test "a figure is unknown just if it rests on spells that nobody saw begin or en
     lines.all(line => line.is_lost or not (spell.first <= line.number <= spell.last))
   })
 
-  for row in report.write(found, 1s, false).lines() {
+  for row in report.text_of(found, 1s).lines() {
     name = row.words().first() else ""
     expect row.contains("unknown") == match name {
       "good" | "bad" | "Typical" | "How" => is_unseen
@@ -159,7 +159,7 @@ test "if the link only changed while the logger was off, no time depends on for 
   times = [max(off, 1), 20].map(doublings => {
     visits =
       is_dead.map(dead => Visit { weather: if dead { :dead } else { :clear }, off: doublings })
-    text = report.write(findings_of(lines_of_visits(visits)), 1s, false)
+    text = report.text_of(findings_of(lines_of_visits(visits)), 1s)
 
     // These are the mean stays, the typical length, and the rates of spells and of interruptions.
     var cells = List<Text>()
@@ -204,6 +204,6 @@ test "any log gets a report whose figures make sense" (stretches: [Stretch; 6]) 
   found = findings_of(lines)
   expect found.fits.all(fit => -1e9 < fit.log_likelihood < 1e-9)
   expect found.link().shares().sum().is_near(1.0, 1e-9)
-  text = report.write(found, 1s, true)
+  text = report.text_of(found, 1s, lists_all_spells: true)
   expect not text.contains("NaN") and not text.contains("inf")
 }

@@ -5,12 +5,12 @@ import cli
 import io
 import ./clock { Anchor, LogClock }
 import ./findings
-import ./hourly { Hourly }
+import ./hourly
 import ./joining
 import ./lesson { Lesson, probes_in }
-import ./merged_log { Counts }
+import ./merged_log { MergedLog }
 import ./probes { Line }
-import ./report
+import ./report { Dated, Report }
 import ./restarts
 import ./schedule { Days, Hours, Schedule, all_days, all_hours }
 
@@ -45,6 +45,14 @@ Options is cli.Cli {
   clock as "--clock PROBE=TIME"
   hours as "--hours RANGES"
   days as "--days RANGES"
+}
+
+fn Options.lesson_in_probes(self) -> Lesson {
+  Lesson { length: probes_in(@lesson, @interval), dropout: probes_in(@dropout, @interval) }
+}
+
+fn Options.log_clock(self) -> LogClock? {
+  @clock.map(anchor => LogClock { anchor, interval: @interval })
 }
 
 // Returns none if neither hours nor days were chosen.
@@ -106,9 +114,50 @@ fn read_lines(file: cli.FileOrDash?, max_late: Int) -> List<Line> {
   lines
 }
 
+// The report as it is with no clock.
+fn report_on(log: MergedLog, options: Options) -> Report {
+  found = findings.of(log, options.lesson_in_probes())
+  after_joining = match options.join {
+    some(gap) => joining.of(found.labeled, log.probes, probes_in(gap, options.interval))
+    none => copy found.labeled
+  }
+
+  Report { found, after_joining, interval: options.interval, lists_all_spells: options.all_spells }
+}
+
+type ClockProblem = outside_calendar(probe_number: Int) | nothing_kept
+
+fn dated_report_on(all_lines: [Line], clock: LogClock, options: Options) -> Report {
+  if all_lines.first_where(line => not clock.covers(line.number)) is some(stray) {
+    fail ClockProblem.outside_calendar(stray.number)
+  }
+
+  schedule = options.schedule()
+  whole_log = schedule.map(_ => merged_log.of(all_lines).counts)
+  log = match schedule {
+    some(chosen) => kept_log(all_lines, chosen, clock)
+    none => merged_log.of(all_lines)
+  }
+
+  undated = report_on(log, options)
+  by_hour = if options.by_hour {
+    hourly.of(log, undated.after_joining, undated.found.lesson, clock)
+  } else {
+    none
+  }
+
+  Report { ..undated, dated: Dated { clock, whole_log, by_hour } }
+}
+
+fn kept_log(all_lines: [Line], chosen: Schedule, clock: LogClock) -> MergedLog {
+  kept_lines = chosen.keep(all_lines, clock)
+  if kept_lines.is_empty() { fail ClockProblem.nothing_kept }
+  merged_log.of(kept_lines)
+}
+
 fn main() -> u8 {
   // There's no report if any line was refused.
-  claim before report.write(_, _, _, _, _, _, _) { probes.parse_line never failed }
+  claim before report.write(_) { probes.parse_line never failed }
   claim before io.write_stdout(_) { probes.parse_line never failed }
   claim if probes.parse_line failed _ { result != 0 }
 
@@ -117,64 +166,64 @@ fn main() -> u8 {
   claim if restarts.find returned some(_) { result != 0 }
 
   // The whole log is analyzed, or just its chosen hours if the options choose some.
-  claim before findings.of(analyzed, _) {
+  claim before findings.of(log: analyzed) {
     any cli.read<Options>(_) returned given {
-      any read_lines(_, _) returned all_lines {
+      any read_lines(_, _) returned lines {
         if given.clock is some(anchor) and given.schedule() is some(chosen) {
           analyzed
-            == merged_log.of(chosen.keep(all_lines, LogClock { anchor, interval: given.interval }))
+            == merged_log.of(chosen.keep(lines, LogClock { anchor, interval: given.interval }))
         } else {
-          analyzed == merged_log.of(all_lines)
+          analyzed == merged_log.of(lines)
         }
       }
     }
   }
 
   // Either way, "Log" is given the counts of the whole log, and a clock that covers all of it.
-  claim before report.write(reported, _, _, dated_by, whole, _, _) {
-    any read_lines(_, _) returned all_lines {
-      merged_log.are_counts_of(whole else reported.counts, all_lines)
-        and if dated_by is some(times) {
-          every line in all_lines { times.covers(line.number) }
+  claim before report.write(written) {
+    any read_lines(_, _) returned lines {
+      merged_log.are_counts_of(written.dated?.whole_log else written.found.counts, lines)
+        and if written.dated is some(dated) {
+          every line in lines { dated.clock.covers(line.number) }
         }
     }
   }
 
-  // With --join, and only then, the report is also given its spells, joined within the kept lines.
-  claim before report.write(reported, _, _, _, _, _, listed) {
+  // With --join, and only then, the report's spells are joined, within the probes that were kept.
+  claim before report.write(written) {
     any cli.read<Options>(_) returned given {
       if given.join is some(gap) {
         any findings.of(analyzed, _) returned _ {
-          any joining.of(labeled, logged, max_gap) returned wholes {
-            labeled == reported.labeled
+          any joining.of(labeled, logged, max_gap) returned joined {
+            labeled == written.found.labeled
               and logged == analyzed.probes
-              and listed == wholes
+              and written.after_joining == joined
               and max_gap == probes_in(gap, given.interval)
           }
         }
       } else {
-        listed is none
+        written.after_joining == written.found.labeled
       }
     }
   }
 
   // Joining changes none of the findings, which have all that's said of the models and lessons.
-  claim before report.write(reported, _, _, _, _, _, _) {
-    any findings.of(_, _) returned analysis { identical(reported, analysis) }
+  claim before report.write(written) {
+    any findings.of(_, _) returned found { identical(written.found, found) }
   }
 
   // The hours add up to the report's own totals.
-  claim before report.write(reported, _, _, _, _, counted, listed) {
-    if counted is some(hours) {
-      hours.probes.sum() == reported.counts.probes
-        and hours.lost.sum() == reported.counts.lost
-        and hours.spells.sum() == (listed else reported.labeled).size
-        and hours.interruptions.sum() == reported.record.interruptions
+  claim before report.write(written) {
+    if written.dated?.by_hour is some(hours) {
+      hours.probes.sum() == written.found.counts.probes
+        and hours.lost.sum() == written.found.counts.lost
+        and hours.spells.sum() == written.after_joining.size
+        and hours.interruptions.sum() == written.found.record.interruptions
     }
   }
 
   options = cli.read<Options>("lossburst") catch e { return cli.report(e) }
-  var lines = read_lines(options.file, probes_in(options.max_late, options.interval)) catch e {
+  all_lines = read_lines(options.file, probes_in(options.max_late, options.interval)) catch e {
     return match e {
       BadLine(bad) => io.report(1, "lossburst: line {bad.line_number}: {bad.problem.message}")
       Restart(restart) => io.report(1, "lossburst: {restart}")
@@ -182,43 +231,27 @@ fn main() -> u8 {
     }
   }
 
-  if lines.is_empty() { return io.report(1, "lossburst: the log has no probes") }
+  if all_lines.is_empty() { return io.report(1, "lossburst: the log has no probes") }
 
-  clock = options.clock.map(anchor => LogClock { anchor, interval: options.interval })
-  if clock is some(times)
-      and lines.first_where(line => not times.covers(line.number)) is some(stray) {
-    problem: LogLine = "--clock puts probe {stray.number} outside the years 1970 to 9999"
-    return cli.report(cli.invalid("lossburst", problem))
+  contents = match options.log_clock() {
+    some(clock) => dated_report_on(all_lines, clock, options) catch e { return refuse(e) }
+    none => report_on(merged_log.of(all_lines), options)
   }
 
-  var whole_log: Counts? = none
-  if clock is some(times) and options.schedule() is some(chosen) {
-    whole_log = merged_log.of(lines).counts
-    lines = chosen.keep(lines, times)
-    if lines.is_empty() {
-      return io.report(1, "lossburst: the chosen hours have no probes")
-    }
-  }
-
-  lesson = Lesson {
-    length: probes_in(options.lesson, options.interval),
-    dropout: probes_in(options.dropout, options.interval),
-  }
-
-  log = merged_log.of(lines)
-  found = findings.of(log, lesson)
-  joined =
-    options.join.map(gap => joining.of(found.labeled, log.probes, probes_in(gap, options.interval)))
-  var by_hour: Hourly? = none
-  if clock is some(times) and options.by_hour {
-    by_hour = hourly.of(log, joined else found.labeled, lesson, times)
-  }
-
-  text =
-    report.write(found, options.interval, options.all_spells, clock, whole_log, by_hour, joined)
-  io.write_stdout(text) catch e {
+  io.write_stdout(report.write(contents)) catch e {
     return io.report(3, "lossburst: the report is incomplete: {e}")
   }
 
   0
+}
+
+// Prints the message, and returns the exit code.
+fn refuse(problem: ClockProblem) -> u8 {
+  match problem {
+    :outside_calendar(number) => {
+      message: LogLine = "--clock puts probe {number} outside the years 1970 to 9999"
+      cli.report(cli.invalid("lossburst", message))
+    }
+    :nothing_kept => io.report(1, "lossburst: the chosen hours have no probes")
+  }
 }

@@ -2,6 +2,7 @@
 import unicode { Align }
 import ./choice
 import ./clock { LogClock }
+import ./estimates { Doubt, Estimate, enough_lessons }
 import ./findings { Findings }
 import ./hourly { Hourly }
 import ./merged_log { Counts }
@@ -11,51 +12,53 @@ import ./wording { date_and_time, percent, time_of }
 
 const spells_in_short_list = 10
 
-// An estimate gets a warning unless this many whole lessons were seen, and it's within `max_gap` of
-// their uninterrupted share. The extra hair keeps rounding error from tipping a gap of just 0.2.
-const enough_lessons = 10
-const max_gap = 0.2 + 1e-12
-
-// If `found` only covers some chosen hours, `whole_log` has the counts for all of the log.
-// `joined` is what --join makes of its spells, which is then counted and listed in their place.
-pub fn write(
+// All that a report is written from.
+pub data Report {
   found: Findings,
+  after_joining: List<Spell>,  // the spells that are counted and listed, with --join or without
   interval: Duration,
   lists_all_spells: Bool,
-  clock: LogClock? = none,
-  whole_log: Counts? = none,
-  by_hour: Hourly? = none,
-  joined: List<Spell>? = none,
-) -> Text {
+  dated: Dated? = none,
+}
+
+// What a report can only have with --clock.
+pub data Dated {
+  clock: LogClock,
+  whole_log: Counts?,  // the counts for all of the log, if the findings only cover chosen hours
+  by_hour: Hourly?,
+}
+
+pub fn write(report: Report) -> Text {
   // What's unknown goes by every labeled spell, listed or not, as it was before joining.
-  claim before states_section(_, labeled, _) { labeled == found.labeled }
-  claim before spells_section(_, labeled, _, _) { labeled == found.labeled }
+  claim before states_section(labeled: given) { given == report.found.labeled }
+  claim before spells_section(labeled: given) { given == report.found.labeled }
 
   // The spells that are counted and listed are those after joining.
-  claim before spells_section(_, _, count, _) { count == (joined else found.labeled).size }
-  claim before spell_list(listed, _, _, _) { listed == (joined else found.labeled) }
+  claim before spells_section(count_after_joining: count) { count == report.after_joining.size }
+  claim before spell_list(after_joining: given) { given == report.after_joining }
 
-  var sections: List<Text> = [log_section(whole_log else found.counts, interval, clock)]
-  if whole_log is some(whole) {
+  Report { found, after_joining, interval, lists_all_spells, dated } = report
+  clock = dated?.clock
+  var sections: List<Text> = [log_section(dated?.whole_log else found.counts, interval, clock)]
+  if dated?.whole_log is some(whole) {
     sections.push(chosen_hours_section(found.counts, whole.probes, interval))
   }
 
   sections.push(models_section(found))
   link = found.link()
-  shown = joined else found.labeled
   if link.states.size == 1 {
     sections.push("Bad spells\n  None, since no bursty model beats independent loss.\n")
   } else {
     sections.push(states_section(link, found.labeled, interval))
-    sections.push(spells_section(link, found.labeled, shown.size, interval))
+    sections.push(spells_section(link, found.labeled, after_joining.size, interval))
   }
 
-  if not shown.is_empty() {
-    sections.push(spell_list(shown, interval, lists_all_spells, clock))
+  if not after_joining.is_empty() {
+    sections.push(spell_list(after_joining, interval, lists_all_spells, clock))
   }
 
   sections.push(lesson_section(found, interval))
-  if by_hour is some(hours) { sections.push(hourly_section(hours)) }
+  if dated?.by_hour is some(hours) { sections.push(hourly_section(hours)) }
   sections.join("\n")
 }
 
@@ -143,7 +146,12 @@ fn states_section(link: Model, labeled: [Spell], interval: Duration) -> Text {
   "Hidden states\n" + indented_table(rows, [:left, :right, :right, :right])
 }
 
-fn spells_section(link: Model, labeled: [Spell], after_joining: Size, interval: Duration) -> Text {
+fn spells_section(
+  link: Model,
+  labeled: [Spell],
+  count_after_joining: Size,
+  interval: Duration,
+) -> Text {
   claim before indented_table(cells, _) {
     if spells.are_untimed(labeled) {
       cells[0][1].starts_with("unknown") and cells[1][1] == "unknown"
@@ -160,8 +168,8 @@ fn spells_section(link: Model, labeled: [Spell], after_joining: Size, interval: 
     rate = wording.rate(pattern.starts_per_probe, interval)
   }
 
-  var count = "{after_joining.with_commas()} in this log"
-  if after_joining < labeled.size { count.add(" (joined from {labeled.size.with_commas()})") }
+  var count = "{count_after_joining.with_commas()} in this log"
+  if count_after_joining < labeled.size { count.add(" (joined from {labeled.size.with_commas()})") }
 
   "Bad spells\n"
     + indented_table([["Typical length", length], ["How often", rate], ["Labeled", count]])
@@ -227,27 +235,14 @@ fn lesson_section(found: Findings, interval: Duration) -> Text {
     or result.ends_with(", so the model may not suit this link.\n")
 
   (lesson, record, counts) = (found.lesson, found.record, found.counts)
-
-  // A link that's never up has no interruptions to count, which mustn't read as good news.
-  is_dead = counts.lost == counts.probes
-
-  var rows: List<List<Text>> = [["", "Interrupted", "Uninterrupted lessons"]]
-  var links: List<(Text, Model, Bool)> = [
-    ("Estimate", found.link(), has_untimed_outage(found.labeled)),
+  outlook = estimates.of(found)
+  var rows: List<List<Text>> = [
+    ["", "Interrupted", "Uninterrupted lessons"],
+    estimate_row("Estimate", outlook.estimate, interval),
   ]
-  if found.chosen > 0 {
-    links.push(("If loss were independent", found.fits[0].link, false))
-  }
 
-  for (name, link, is_rate_unknown) in links {
-    rate = if is_rate_unknown {
-      "unknown"
-    } else {
-      wording.rate(lesson.interruptions_per_probe(link), interval)
-    }
-
-    chance = wording.chance(lesson.chance_uninterrupted(link))
-    rows.push([name, if is_dead { "all the time" } else { rate }, chance])
+  if outlook.if_independent is some(estimate) {
+    rows.push(estimate_row("If loss were independent", estimate, interval))
   }
 
   times = record.interruptions.with_noun("time")
@@ -265,28 +260,24 @@ fn lesson_section(found: Findings, interval: Duration) -> Text {
   dropout = time_of(F64(lesson.dropout), interval)
   losses = lesson.dropout.with_noun("lost probe", "lost probes in a row")
   var section = "Lessons of {length}, interrupted by {losses} ({dropout})\n" + indented_table(rows)
-  if doubt_about_estimate(found) is some(doubt) { section.add(doubt.warning) }
+  if outlook.doubt is some(doubt) { section.add("  {warning_for(doubt)}\n") }
   section
 }
 
-table Doubt     | warning: Str {
-  short_log     | "  The log is shorter than {enough_lessons} lessons, so the estimate is rough.\n"
-  few_lessons   | "  Fewer than {enough_lessons} whole lessons were logged, so the estimate may be far out.\n"
-  far_from_seen | "  The estimate is far from what was seen, so the model may not suit this link.\n"
+fn estimate_row(name: Str, estimate: Estimate, interval: Duration) -> List<Text> {
+  rate: Text = match estimate.rate {
+    :all_the_time => "all the time"
+    :unknown => "unknown"
+    :per_probe(chance) => wording.rate(chance, interval)
+  }
+
+  [name, rate, wording.chance(estimate.chance_uninterrupted)]
 }
 
-fn doubt_about_estimate(found: Findings) -> Doubt? {
-  if found.counts.probes / enough_lessons < found.lesson.length { return :short_log }
-  if found.record.lessons < enough_lessons { return :few_lessons }
-
-  seen = F64(found.record.uninterrupted_lessons) / F64(found.record.lessons)
-  gap = (found.lesson.chance_uninterrupted(found.link()) - seen).abs()
-  if gap <= max_gap { none } else { :far_from_seen }
-}
-
-// An outage is one interruption, so if its length is unknown, so is the rate of interruptions.
-fn has_untimed_outage(labeled: [Spell]) -> Bool {
-  spells.are_untimed(labeled) and labeled.any(spell => spell.lost == spell.length())
+table warning_for(doubt: Doubt) -> Text {
+  :short_log     => "The log is shorter than {enough_lessons} lessons, so the estimate is rough."
+  :few_lessons   => "Fewer than {enough_lessons} whole lessons were logged, so the estimate may be far out."
+  :far_from_seen => "The estimate is far from what was seen, so the model may not suit this link."
 }
 
 fn hourly_section(hours: Hourly) -> Text {

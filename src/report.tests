@@ -3,6 +3,11 @@ import ./fit { Fit }
 import ./lesson { Lesson, Record }
 import ./samples
 
+// The report with no clock and no joining.
+pub fn text_of(found: Findings, interval: Duration, lists_all_spells: Bool = false) -> Text {
+  write(Report { found, after_joining: found.labeled, interval, lists_all_spells })
+}
+
 fn findings_choosing(chosen: Int) -> Findings {
   Findings {
     counts: Counts {
@@ -29,7 +34,7 @@ fn findings_choosing(chosen: Int) -> Findings {
 }
 
 test "every figure is the chosen model's, and every time follows the interval" {
-  expect write(findings_choosing(2), 5s, false) == """
+  expect text_of(findings_choosing(2), 5s) == """
     Log
       Probes        7,200, numbered 101 to 7660 (10 h)
       Lost          144 (2.00%)
@@ -69,12 +74,12 @@ test "every figure is the chosen model's, and every time follows the interval" {
 }
 
 test "a larger model that wasn't chosen gives none of the figures" {
-  two_states = write(findings_choosing(1), 5s, false)
+  two_states = text_of(findings_choosing(1), 5s)
   expect two_states.contains("  bad    80.00%          1.96%       50 s\n")
   expect two_states.contains("  Typical length  50 s on average\n")
   expect two_states.contains("  Estimate                  once every 36.6 min  83.98%\n")
 
-  independent = write(Findings { ..findings_choosing(0), labeled: [] }, 5s, false)
+  independent = text_of(Findings { ..findings_choosing(0), labeled: [] }, 5s)
   expect not independent.contains("Hidden states") and not independent.contains("Likely bad spells")
   expect independent.contains("  Estimate          once every 7.4 days  99.91%\n")
 }
@@ -82,11 +87,11 @@ test "a larger model that wasn't chosen gives none of the figures" {
 test "the estimate is rough until the log has ten lessons, not counting time off" {
   var found = findings_choosing(2)
   found.counts.probes = each(1199, 1200)
-  expect write(found, 5s, false).contains("the estimate is rough") == (found.counts.probes == 1199)
+  expect text_of(found, 5s).contains("the estimate is rough") == (found.counts.probes == 1199)
 }
 
 fn warnings_in(found: Findings) -> List<Text> {
-  rest = write(found, 5s, false).cut_text("  Seen in this log").1 else panic("it has that row")
+  rest = text_of(found, 5s).cut_text("  Seen in this log").1 else panic("it has that row")
   rest.lines()[1..].map(line => "{line}\n")
 }
 
@@ -101,7 +106,7 @@ test "an estimate gets just the first warning that applies" {
     else => :far_from_seen
   }
 
-  expect warnings_in(found) == [doubt.warning]
+  expect warnings_in(found) == ["  {warning_for(doubt)}\n"]
 }
 
 test "the gap from what was seen goes by the chosen model's unrounded estimate" {
@@ -128,7 +133,7 @@ test "a gap of just 20 points gets no warning, above or below" {
 test "a link is only called dead if it lost every probe" {
   var found = findings_choosing(0)
   found.counts.lost = each(7199, 7200)
-  expect write(found, 5s, false).contains("all the time") == (found.counts.lost == 7200)
+  expect text_of(found, 5s).contains("all the time") == (found.counts.lost == 7200)
 }
 
 // Spell i begins at probe 100 * i. The longer that it is, the fewer probes it loses.
@@ -161,11 +166,11 @@ test "a spell that's too short to be listed still decides what's unknown" {
     (false, true, 5, 0),
   )
   found.labeled[0] = Spell { first: 0, last: 4, lost, is_start_seen, is_end_seen }
-  expect write(found, 5s, each(false, true)).count("unknown") == unknowns
+  expect text_of(found, 5s, each(false, true)).count("unknown") == unknowns
 }
 
 test "a bursty model with no labeled spells keeps its figures" {
-  expect not write(Findings { ..findings_choosing(2), labeled: [] }, 5s, false).contains("unknown")
+  expect not text_of(Findings { ..findings_choosing(2), labeled: [] }, 5s).contains("unknown")
 }
 
 test "the short list has the longest spells, in order, and not those that lost most" {
