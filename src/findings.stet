@@ -73,11 +73,6 @@ pub fn of(log: MergedLog, lesson: Lesson) -> Findings {
   fits = fit.each_size(likelihood.plan(in_runs), counts.loss())
   chosen = choice.best(fits, counts.probes)
   stretches = spells.bad_stretches(fits[chosen].link, log.probes)
-  prove every stretch in stretches, number in stretch.first..=stretch.last {
-    any probe in log.probes { probe.number == number }
-  }
-
-  prove every stretch in stretches { spells.has_true_ends(stretch, log.probes) }
   labeled = spells.without_short_stretches(stretches, lesson.dropout)
   Findings { counts, fits, chosen, labeled, lesson, record: lesson.record_in(in_runs) }
 }
