@@ -11,9 +11,9 @@
    its losses touch time off or an end of the log. Where an outage that's logged only between
    stretches of time off has a state of its own, it doesn't stretch or thin out the bursts that were
    seen elsewhere.
-4. **Choosing a model.** Of the models with up to three states, the one with the lowest BIC wins, and
-   a tie goes to the simpler one. So a bursty model is chosen only when it beats independent loss,
-   after a penalty for its extra parameters.
+4. **Choosing a model.** Of the models with up to three states, the one with the lowest BIC wins,
+   and a tie goes to the simpler one. So a bursty model is chosen only when it beats independent
+   loss, after a penalty for its extra parameters.
 5. **The estimate.** The chance of an uninterrupted lesson is the one that the chosen model really
    gives. It never comes without a warning unless at least 10 whole lessons were seen, and it's
    within 20 points of them.
@@ -24,18 +24,19 @@
    end, their typical length, how often they come and every mean stay are unknown. If one of them
    also lost all of its probes, so is the estimate's rate of interruptions. No other figure is ever
    unknown. This goes by the spells as they are before `--join`.
-8. **Joining.** Two labeled spells in a row are joined just if there's at most `--join` between them,
-   and all of it was logged and kept. Every spell that's labeled without `--join` lies inside just
-   one spell with it. Joining only changes "Labeled", the list of spells and the hourly count of
-   spells.
+8. **Joining.** Two labeled spells in a row are joined just if there's at most `--join` between
+   them, and all of it was logged and kept. Every spell that's labeled without `--join` lies inside
+   just one spell with it. Joining only changes "Labeled", the list of spells and the hourly count
+   of spells.
 9. **Chosen hours.** Every logged probe is kept or left out, just once, by its time alone. "Log"
    describes the whole log, and every section after "Chosen hours" is what the kept probes' lines
    alone would give. So in a log that's accepted, a left-out probe's result changes nothing after
    "Log".
-10. **Hourly totals.** The hourly probes, losses, spells and interruptions add up to the report's own
-    totals for the kept probes. With `--join`, both count the spells after joining.
-11. **Speed.** A month's log takes under 10 s on four cores, even if its loss is heavy and scattered,
-    and even with `--join` and the clock's options. Those cost nothing unless they're given.
+10. **Hourly totals.** The hourly probes, losses, spells and interruptions add up to the report's
+    own totals for the kept probes. With `--join`, both count the spells after joining.
+11. **Speed.** A month's log takes under 10 s on four cores, even if its loss is heavy and
+    scattered, and even with `--join` and the clock's options. Those cost nothing unless they're
+    given.
 
 ## Other rules
 **The log**
@@ -53,12 +54,8 @@
 
 **The report**
 - If every probe had the same outcome, only independent loss is fitted.
-- The state that loses least is good, and the one that loses most is bad. One in between is bad if it
-  loses at least 5%.
-- A spell that touches time off, or an end of the log, is listed as "may be longer".
 - The ten longest spells are listed in the order that they began. A tie goes to the earlier one.
-- Only an unbroken `--dropout` of loss interrupts a lesson, and only losses inside the lesson count.
-- "Seen in this log" lays whole lessons end to end in each stretch that the logger was on.
+- Only losses inside a lesson count toward interrupting it.
 - A chance or a share is never rounded to 0% or 100%. It's shown as <0.01% or >99.99%.
 - Probe 0 starts an hour's lesson only if it's due less than one `--interval` into that hour, so a
   log gives the same table whether it's numbered from 0 or from 1.
